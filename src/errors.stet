@@ -1,0 +1,49 @@
+// Errors, described as trees of kinds, codes and causes.
+
+// An error with one cause is a wrapper, and one with several is a bundle. It has no line for Shown
+// or for a format, so that its private fields can't be printed or sent by accident.
+pub type Error {
+  pub readonly kind: Text,
+  pub readonly code: Text? = none,
+  pub readonly is_opaque: Bool = false,
+  pub readonly causes: List<Error> = [],
+  pub readonly public_fields: Map<Text, Text> = Map(),
+  private_fields: Map<Text, Text> = Map(),
+}
+
+pub fn Error.new(take kind: Text, take code: Text? = none) -> Error { Error { kind, code } }
+
+// Adds a cause, after any that the error already has.
+pub fn Error.caused_by(take self, take cause: Error) -> Error {
+  @causes.push(cause)
+  self
+}
+
+// Adds several causes, after any that the error already has.
+pub fn Error.caused_by_all(take self, take causes: List<Error>) -> Error {
+  @causes.append(causes)
+  self
+}
+
+// Hides all of the error's causes from the rules, including any that are added later.
+pub fn Error.as_opaque(take self) -> Error {
+  @is_opaque = true
+  self
+}
+
+// Sets a field that public messages may show. It replaces any field of that name.
+pub fn Error.with_public(take self, take name: Text, take value: Text) -> Error {
+  _ = @private_fields.swap_remove(name)
+  @public_fields[name] = value
+  self
+}
+
+// Sets a field that no message shows. It replaces any field of that name.
+pub fn Error.with_private(take self, take name: Text, take value: Text) -> Error {
+  _ = @public_fields.swap_remove(name)
+  @private_fields[name] = value
+  self
+}
+
+// Returns a private field's value, for the program's own log.
+pub fn Error.private_field(self, name: Str) -> Str? { try @private_fields.get(name) }

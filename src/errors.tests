@@ -1,0 +1,18 @@
+test "causes keep the order in which they were added" {
+  batch = Error("batch").caused_by(Error("a")).caused_by_all([Error("b"), Error("c", "42")])
+  expect batch.causes.map(cause => cause.kind) == ["a", "b", "c"]
+  expect batch.causes[0].code is none and batch.causes[2].code == "42"
+}
+
+test "an opaque error keeps its causes for the program's own use" {
+  vendor = Error("vendor").as_opaque().caused_by(Error("timeout"))
+  expect vendor.is_opaque and vendor.causes[0].kind == "timeout"
+}
+
+test "a field that's set again takes the later value and marking" {
+  hidden = Error("login").with_public("user", "ann").with_private("user", "bo")
+  expect hidden.public_fields.get("user") is none and hidden.private_field("user") == "bo"
+
+  shown = hidden.with_public("user", "cy")
+  expect shown.public_fields.get("user") == "cy" and shown.private_field("user") is none
+}

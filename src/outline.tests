@@ -1,0 +1,32 @@
+fn sketch(error: Error) -> Text {
+  outline_of(error)
+    .map(
+      line => "{">".repeat(line.depth)}{line.face.kind}{if line.ends_branch { "." } else { "" }}"
+    )
+    .join(" ")
+}
+
+test "each error is followed by its causes, in order" {
+  write = Error("write").caused_by(Error("timeout"))
+  batch = Error("batch").caused_by_all([write, Error("parse")])
+  expect sketch(batch) == "batch >write >>timeout. >parse."
+}
+
+test "an opaque error ends its branch" {
+  vendor = Error("vendor").as_opaque().caused_by_all([Error("timeout"), Error("parse")])
+  expect sketch(vendor) == "vendor."
+  expect sketch(Error("batch").caused_by_all([vendor, Error("full")])) == "batch >vendor. >full."
+}
+
+test "an outline has only the public fields" {
+  login = Error("login", "401").with_public("user", "ann").with_private("password", "hunter2")
+  public_fields = Map<Text, Text>.of_pairs([("user", "ann")])
+  expect outline_of(login)[0].face == Face { kind: "login", code: "401", public_fields }
+}
+
+test "a chain can be deeper than the call stack" {
+  var error = Error("timeout")
+  for _ in 0..200_000 { error = Error("attempt").caused_by(error) }
+  lines = outline_of(error)
+  expect lines.size == 200_001 and lines[200_000].depth == 200_000
+}

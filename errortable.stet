@@ -3,5 +3,12 @@
 pub module
 
 import ./src/errors
+import ./src/patterns
+import ./src/tables
 
 pub type Error = errors.Error
+pub type Step = patterns.Step
+pub type Category = tables.Category
+pub type Rule = tables.Rule
+pub type Table = tables.Table
+pub type Verdict = tables.Verdict

@@ -1,0 +1,73 @@
+// A table of rules, which picks a rule for each branch of an error and combines the branches.
+
+import ./errors { Error }
+import ./outline { Line, outline_of }
+import ./patterns { Step, matches_by_line }
+
+// A higher severity is worse. The message is plain text, and has to be safe to show to anyone.
+pub data Category { name: Text, severity: Int, message: Text }
+
+// A rule with an empty pattern matches every branch.
+pub data Rule { pattern: List<Step>, category: Category, can_retry: Bool = false }
+
+pub data Verdict {
+  category: Category,
+  can_retry: Bool,
+  // The position of the rule that gave the category, or none if that branch matched no rule.
+  rule_index: Size?,
+}
+
+// The last row is the fallback, which comes after the user's rules and matches every branch.
+pub type Table { rows: List<Rule> }
+  claim @rows.size > 0 and @rows[@rows.size - 1].pattern.is_empty()
+
+// Each branch gets the first rule that matches it. One that matches none gets the category
+// `otherwise`, and can't be retried.
+pub fn Table.new(rules: [Rule], otherwise: Category) -> Table {
+  Table { rows: rules + [Rule { pattern: [], category: otherwise }] }
+}
+
+// The most severe branch gives the category, but any branch can forbid a retry.
+pub fn Table.classify(self, error: Error) -> Verdict {
+  lines = outline_of(error)
+  picks = @pick_rows(lines)
+
+  // The last line always ends a branch. Going backward lets the first of equal branches win.
+  var worst = lines.size - 1, can_retry = true
+  for at, line in reverse lines {
+    if not line.ends_branch { continue }
+    can_retry = can_retry and @rows[picks[at]].can_retry
+    if not @outranks(picks[worst], picks[at]) { worst = at }
+  }
+
+  row_index = picks[worst]
+  Verdict {
+    category: @rows[row_index].category,
+    can_retry,
+    rule_index: if row_index < @rows.size - 1 { row_index } else { none },
+  }
+}
+
+// Returns, for each line, the first row that matches the chain down to that line.
+fn Table.pick_rows(self, lines: [Line]) -> List<Size> {
+  var picks = List<Size>.filled(lines.size, @rows.size - 1)
+  for index in reverse 0..@rows.size - 1 {
+    for at, matches in matches_by_line(@rows[index].pattern, lines) {
+      if matches { picks[at] = index }
+    }
+  }
+
+  picks
+}
+
+// Ties are broken by the rows alone, so the order of a bundle's causes can't change its category. A
+// row that forbids a retry comes first, since it's the one that explains the decision.
+fn Table.outranks(self, index: Size, other_index: Size) -> Bool {
+  row = @rows[index]
+  other = @rows[other_index]
+  if row.category.severity != other.category.severity {
+    return row.category.severity > other.category.severity
+  }
+
+  if row.can_retry != other.can_retry { other.can_retry } else { index < other_index }
+}

@@ -12,3 +12,4 @@ pub type Category = tables.Category
 pub type Rule = tables.Rule
 pub type Table = tables.Table
 pub type Verdict = tables.Verdict
+pub type Cause = tables.Cause

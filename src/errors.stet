@@ -47,3 +47,13 @@ pub fn Error.with_private(take self, take name: Text, take value: Text) -> Error
 
 // Returns a private field's value, for the program's own log.
 pub fn Error.private_field(self, name: Str) -> Str? { try @private_fields.get(name) }
+
+// Follows a path from this error, in which each number is a position in a list of causes. It passes
+// through opaque errors, since it's for the program's own use.
+pub fn Error.cause_at(self, path: [Int]) -> read Error? {
+  from self
+
+  var error: read Error = self
+  for position in path { error = try error.causes.get(position) }
+  error
+}

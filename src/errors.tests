@@ -16,3 +16,9 @@ test "a field that's set again takes the later value and marking" {
   shown = hidden.with_public("user", "cy")
   expect shown.public_fields.get("user") == "cy" and shown.private_field("user") is none
 }
+
+test "a path leads to a cause, or to none" {
+  batch = Error("batch").caused_by_all([Error("a"), Error("b").caused_by(Error("c"))])
+  expect batch.cause_at([])?.kind == "batch" and batch.cause_at([1, 0])?.kind == "c"
+  expect batch.cause_at([each(-1, 2)]) is none and batch.cause_at([0, 0]) is none
+}

@@ -28,3 +28,29 @@ pub fn outline_of(top: Error) -> List<Line> {
 
   lines
 }
+
+// A chain of errors from the top one down. The path has each later error's position among the
+// causes of the one before it.
+pub data Chain { faces: List<Face>, path: List<Int> }
+
+// Returns the chain that ends at the last of these lines.
+pub fn last_chain(lines: [Line]) -> Chain {
+  // Going backward, the lines between an error and its wrapper include each of its earlier
+  // siblings.
+  last = lines[lines.size - 1]
+  var faces: List<Face> = [last.face], path = List<Int>(), depth = last.depth, position = 0
+  for line in reverse lines[..lines.size - 1] {
+    if line.depth == depth {
+      position += 1
+    } else if line.depth < depth {
+      faces.push(line.face)
+      path.push(position)
+      depth = line.depth
+      position = 0
+    }
+  }
+
+  faces.reverse()
+  path.reverse()
+  Chain { faces, path }
+}

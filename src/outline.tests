@@ -30,3 +30,10 @@ test "a chain can be deeper than the call stack" {
   lines = outline_of(error)
   expect lines.size == 200_001 and lines[200_000].depth == 200_000
 }
+
+test "a chain skips the causes of earlier siblings" {
+  first = Error("a").caused_by_all([Error("a0"), Error("a1")])
+  second = Error("b").caused_by_all([first, Error("b1"), Error("b2")])
+  chain = last_chain(outline_of(Error("top").caused_by_all([first, second])))
+  expect chain.faces.map(face => face.kind) == ["top", "b", "b2"] and chain.path == [1, 2]
+}

@@ -30,3 +30,17 @@ pub fn matches_by_line(pattern: [Step], lines: [Line]) -> List<Bool> {
 
   matches
 }
+
+// Returns the depths of the errors that a pattern matches in a chain, which are the outermost ones
+// that fit. An empty pattern matches the chain's last error. The pattern has to match.
+pub fn matched_depths(pattern: [Step], chain: [Face]) -> List<Size> {
+  if pattern.is_empty() { return [chain.size - 1] }
+
+  var depths = List<Size>()
+  for depth, face in chain {
+    if pattern[depths.size].matches(face) { depths.push(depth) }
+    if depths.size == pattern.size { return depths }
+  }
+
+  panic("a rule is only picked for a chain that it matches")
+}

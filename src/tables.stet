@@ -1,8 +1,8 @@
 // A table of rules, which picks a rule for each branch of an error and combines the branches.
 
 import ./errors { Error }
-import ./outline { Line, outline_of }
-import ./patterns { Step, matches_by_line }
+import ./outline { Line, last_chain, outline_of }
+import ./patterns { Step, matched_depths, matches_by_line }
 
 // A higher severity is worse. The message is plain text, and has to be safe to show to anyone.
 pub data Category { name: Text, severity: Int, message: Text }
@@ -10,9 +10,14 @@ pub data Category { name: Text, severity: Int, message: Text }
 // A rule with an empty pattern matches every branch.
 pub data Rule { pattern: List<Step>, category: Category, can_retry: Bool = false }
 
+// The error that's responsible for a verdict. Give the path to `Error.cause_at` to get all of it.
+pub data Cause { kind: Text, code: Text?, path: List<Int> }
+
 pub data Verdict {
   category: Category,
   can_retry: Bool,
+  // The error that matched the rule's last step, or the end of the branch if there are no steps.
+  cause: Cause,
   // The position of the rule that gave the category, or none if that branch matched no rule.
   rule_index: Size?,
 }
@@ -40,10 +45,20 @@ pub fn Table.classify(self, error: Error) -> Verdict {
     if not @outranks(picks[worst], picks[at]) { worst = at }
   }
 
-  row_index = picks[worst]
+  @verdict_for(picks[worst], lines[..=worst], can_retry)
+}
+
+// Describes the branch that ends at the last of these lines, which picked this row.
+fn Table.verdict_for(self, row_index: Size, lines: [Line], can_retry: Bool) -> Verdict {
+  row = @rows[row_index]
+  chain = last_chain(lines)
+  depths = matched_depths(row.pattern, chain.faces)
+  cause_depth = depths[depths.size - 1]
+  face = chain.faces[cause_depth]
   Verdict {
-    category: @rows[row_index].category,
+    category: row.category,
     can_retry,
+    cause: Cause { kind: face.kind, code: face.code, path: chain.path[..cause_depth] },
     rule_index: if row_index < @rows.size - 1 { row_index } else { none },
   }
 }

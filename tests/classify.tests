@@ -1,4 +1,4 @@
-import errortable { Error, Rule, Table }
+import errortable { Cause, Error, Rule, Table }
 import ./storage { batch_of, busy, chain_of, invalid, outage, unknown }
 
 fn storage_table() -> Table {
@@ -78,4 +78,23 @@ test "a wrapper that no rule mentions changes nothing" {
   error = each(chain_of(["trace", "write", "timeout"]), chain_of(["write", "trace", "timeout"]))
 
   expect storage_table().classify(error).rule_index == 1
+}
+
+test "the cause is the error that matched the last step, in the most severe branch" {
+  timeout = Error("timeout", "110").with_private("host", "db7").caused_by(Error("socket"))
+  batch = batch_of([Error("parse"), Error("write").caused_by(timeout)])
+  cause = storage_table().classify(batch).cause
+  expect cause == Cause { kind: "timeout", code: "110", path: [1, 0] }
+  expect batch.cause_at(cause.path)?.private_field("host") == "db7"
+}
+
+test "the cause is the outermost match, in the first of the branches that tie" {
+  batch = batch_of([chain_of(["job", "timeout", "timeout"]), Error("timeout")])
+  expect storage_table().classify(batch).cause.path == [0, 0]
+}
+
+test "without a rule, the cause is the last error that can be seen" {
+  vendor = Error("vendor").as_opaque().caused_by(Error("secret"))
+  cause = storage_table().classify(Error("job").caused_by(vendor)).cause
+  expect cause == Cause { kind: "vendor", code: none, path: [0] }
 }

@@ -13,3 +13,4 @@ pub type Rule = tables.Rule
 pub type Table = tables.Table
 pub type Verdict = tables.Verdict
 pub type Cause = tables.Cause
+pub type TableError = tables.TableError

@@ -3,18 +3,39 @@
 import ./errors { Error }
 import ./outline { Line, last_chain, outline_of }
 import ./patterns { Step, matched_depths, matches_by_line }
+import ./templates { Template }
 
 // A higher severity is worse. The message is plain text, and has to be safe to show to anyone.
 pub data Category { name: Text, severity: Int, message: Text }
 
-// A rule with an empty pattern matches every branch.
-pub data Rule { pattern: List<Step>, category: Category, can_retry: Bool = false }
+pub data Rule {
+  // An empty pattern matches every branch.
+  pattern: List<Step>,
+  category: Category,
+  can_retry: Bool = false,
+  // Here {name} stands for a public field of an error that the pattern matched, innermost first. If
+  // a field is missing or private, the category's message is used instead.
+  message: Text? = none,
+}
+
+// Each number is a position in the list of rules, counted from 0.
+pub type TableError = bad_message(rule_index: Size)
+
+TableError is Shown {
+  fn text(self) -> Text {
+    match self {
+      :bad_message(index) => "the message of rules[{index}] has a stray brace or an empty name"
+    }
+  }
+}
 
 // The error that's responsible for a verdict. Give the path to `Error.cause_at` to get all of it.
 pub data Cause { kind: Text, code: Text?, path: List<Int> }
 
 pub data Verdict {
   category: Category,
+  // This is the only part of a verdict that's meant for the public.
+  message: Text,
   can_retry: Bool,
   // The error that matched the rule's last step, or the end of the branch if there are no steps.
   cause: Cause,
@@ -22,14 +43,29 @@ pub data Verdict {
   rule_index: Size?,
 }
 
+type Row { pattern: List<Step>, category: Category, can_retry: Bool, template: Template? }
+
 // The last row is the fallback, which comes after the user's rules and matches every branch.
-pub type Table { rows: List<Rule> }
+pub type Table { rows: List<Row> }
   claim @rows.size > 0 and @rows[@rows.size - 1].pattern.is_empty()
 
 // Each branch gets the first rule that matches it. One that matches none gets the category
 // `otherwise`, and can't be retried.
-pub fn Table.new(rules: [Rule], otherwise: Category) -> Table {
-  Table { rows: rules + [Rule { pattern: [], category: otherwise }] }
+pub fn Table.new(rules: [Rule], otherwise: Category) -> Table fails TableError {
+  var rows = List<Row>()
+  for index, rule in rules {
+    template =
+      rule.message.map(message => Template.parse(message) else fail TableError.bad_message(index))
+    rows.push(Row {
+      pattern: rule.pattern,
+      category: rule.category,
+      can_retry: rule.can_retry,
+      template,
+    })
+  }
+
+  rows.push(Row { pattern: [], category: otherwise, can_retry: false, template: none })
+  Table { rows }
 }
 
 // The most severe branch gives the category, but any branch can forbid a retry.
@@ -53,10 +89,12 @@ fn Table.verdict_for(self, row_index: Size, lines: [Line], can_retry: Bool) -> V
   row = @rows[row_index]
   chain = last_chain(lines)
   depths = matched_depths(row.pattern, chain.faces)
+  matched = depths.map(depth => chain.faces[depth])
   cause_depth = depths[depths.size - 1]
   face = chain.faces[cause_depth]
   Verdict {
     category: row.category,
+    message: row.template?.fill(matched) else row.category.message,
     can_retry,
     cause: Cause { kind: face.kind, code: face.code, path: chain.path[..cause_depth] },
     rule_index: if row_index < @rows.size - 1 { row_index } else { none },

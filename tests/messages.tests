@@ -1,0 +1,62 @@
+import errortable { Error, Rule, Table }
+import ./storage { batch_of, busy, outage, unknown }
+
+fn message_for(error: Error) -> Text {
+  rules = [
+    Rule {
+      pattern: [:kind("write"), :kind("timeout")],
+      category: outage,
+      message: `{file} is slow.`,
+    },
+    Rule { pattern: [:kind("timeout")], category: busy },
+    Rule { pattern: [:kind("vendor")], category: busy, message: `Vendor said {reason}.` },
+  ]
+
+  Table(rules, otherwise: unknown).classify(error).message
+}
+
+fn write_of(file: Str) -> Error { Error("write").with_public("file", file) }
+
+test "a message is filled from the errors that the rule matched, innermost first" {
+  expect message_for(write_of("a.txt").caused_by(Error("timeout"))) == "a.txt is slow."
+
+  timeout = Error("timeout").with_public("file", "b.txt")
+  expect message_for(write_of("a.txt").caused_by(timeout)) == "b.txt is slow."
+}
+
+test "a private field is treated just as a missing one" {
+  write = each(Error("write"), Error("write").with_private("file", "secret.txt"))
+  expect message_for(write.caused_by(Error("timeout"))) == outage.message
+
+  timeout = Error("timeout").with_private("file", "secret.txt")
+  expect message_for(write_of("a.txt").caused_by(timeout)) == "a.txt is slow."
+}
+
+test "a field of an unmatched wrapper or of another branch isn't used" {
+  wrapper = Error("tls").with_public("file", "cert.pem").caused_by(Error("timeout"))
+  expect message_for(Error("write").caused_by(wrapper)) == outage.message
+
+  sibling = Error("timeout").with_public("file", "b.txt")
+  batch = batch_of([sibling, Error("write").caused_by(Error("timeout"))])
+  expect message_for(batch) == outage.message
+}
+
+test "an opaque error's own public fields are shown, but not its causes'" {
+  vendor = Error("vendor").as_opaque().caused_by(Error("vendor").with_public("reason", "hidden"))
+  expect message_for(vendor) == busy.message
+  expect message_for(vendor.with_public("reason", "no")) == "Vendor said no."
+}
+
+test "without a message or a rule, the category's message is used" {
+  expect message_for(Error("timeout")) == busy.message
+  expect message_for(Error("mystery")) == unknown.message
+}
+
+test "a table with a malformed message is refused" {
+  rules = [
+    Rule { pattern: [:kind("a")], category: busy, message: `{fine}` },
+    Rule { pattern: [:kind("b")], category: busy, message: `{unclosed` },
+  ]
+
+  expect Table(rules, otherwise: unknown) fails :bad_message(1)
+}

@@ -44,3 +44,18 @@ pub fn matched_depths(pattern: [Step], chain: [Face]) -> List<Size> {
 
   panic("a rule is only picked for a chain that it matches")
 }
+
+// Returns true if `general` matches every chain that `specific` does.
+pub fn covers(general: [Step], specific: [Step]) -> Bool {
+  var covered = 0
+  for step in specific {
+    if covered < general.size and general[covered].covers(step) { covered += 1 }
+  }
+
+  covered == general.size
+}
+
+fn Step.covers(self, other: Step) -> Bool {
+  :kind_and_code(kind, code) = other else return self == other
+  self == other or self == :kind(kind) or self == :code(code)
+}

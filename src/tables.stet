@@ -2,7 +2,7 @@
 
 import ./errors { Error }
 import ./outline { Line, last_chain, outline_of }
-import ./patterns { Step, matched_depths, matches_by_line }
+import ./patterns { Step, covers, matched_depths, matches_by_line }
 import ./templates { Template }
 
 // A higher severity is worse. The message is plain text, and has to be safe to show to anyone.
@@ -19,12 +19,18 @@ pub data Rule {
 }
 
 // Each number is a position in the list of rules, counted from 0.
-pub type TableError = bad_message(rule_index: Size)
+pub type TableError =
+  | bad_message(rule_index: Size)
+  | unreachable_rule(rule_index: Size, hidden_by: Size)
+  | conflicting_category(name: Text)
 
 TableError is Shown {
   fn text(self) -> Text {
     match self {
       :bad_message(index) => "the message of rules[{index}] has a stray brace or an empty name"
+      :unreachable_rule(index, earlier) =>
+        "rules[{index}] has to come before rules[{earlier}], which matches all that it does"
+      :conflicting_category(name) => "two different categories are named {name}"
     }
   }
 }
@@ -52,6 +58,9 @@ pub type Table { rows: List<Row> }
 // Each branch gets the first rule that matches it. One that matches none gets the category
 // `otherwise`, and can't be retried.
 pub fn Table.new(rules: [Rule], otherwise: Category) -> Table fails TableError {
+  check_order(rules)
+  check_categories(rules, otherwise)
+
   var rows = List<Row>()
   for index, rule in rules {
     template =
@@ -66,6 +75,30 @@ pub fn Table.new(rules: [Rule], otherwise: Category) -> Table fails TableError {
 
   rows.push(Row { pattern: [], category: otherwise, can_retry: false, template: none })
   Table { rows }
+}
+
+// A rule that can never be picked is a dangerous mistake. If "retry a timeout" came first, then
+// "don't retry a timeout beneath a payment" would be ignored, and someone would be charged twice.
+fn check_order(rules: [Rule]) {
+  for index, rule in rules {
+    if rules[..index].find_where(earlier => covers(earlier.pattern, rule.pattern))
+        is some(hidden_by) {
+      fail TableError.unreachable_rule(index, hidden_by)
+    }
+  }
+}
+
+// If a name stood for two categories, a caller that compares a verdict with one would miss the
+// other.
+fn check_categories(rules: [Rule], otherwise: Category) {
+  var by_name = Map<Text, Category>()
+  by_name[otherwise.name] = otherwise
+  for rule in rules {
+    category = rule.category
+    if by_name.get_or_insert(category.name, category) != category {
+      fail TableError.conflicting_category(category.name)
+    }
+  }
 }
 
 // The most severe branch gives the category, but any branch can forbid a retry.

@@ -1,0 +1,168 @@
+// Compares the package with a slow, plain version that's written from the spec. Random errors and
+// rules use just a few names, so that they often match and tie.
+
+import errortable { Category, Cause, Error, Rule, Step, Table, Verdict }
+import random
+import ./storage { busy, invalid, outage, unknown }
+
+const kinds: List<Text> = ["a", "b", "c"]
+const codes: List<Text> = ["1", "2"]
+const categories: List<Category> = [busy, invalid, outage, unknown]
+
+fn one_of<T: Copy + Owned>(edit rng: random.Rng, choices: [T]) -> T {
+  choices[rng.below(choices.size)]
+}
+
+fn random_error(edit rng: random.Rng, levels: Int) -> Error {
+  kind = one_of(edit rng, kinds)
+  code: Text? = if rng.below(2) == 0 { one_of(edit rng, codes) } else { none }
+  var error = Error(kind, code)
+  if rng.below(3) == 0 { error = error.with_public("id", "public {rng.below(1000)}") }
+  if rng.below(3) == 0 { error = error.with_private("id", "private") }
+  if rng.below(8) == 0 { error = error.as_opaque() }
+  if levels == 0 { return error }
+
+  for _ in 0..one_of(edit rng, [0, 1, 1, 1, 2, 3]) {
+    error = error.caused_by(random_error(edit rng, levels - 1))
+  }
+
+  error
+}
+
+fn random_rule(edit rng: random.Rng) -> Rule {
+  var pattern = List<Step>()
+  for _ in 0..one_of(edit rng, [0, 1, 1, 1, 2, 2, 2, 3]) {
+    kind = one_of(edit rng, kinds)
+    code = one_of(edit rng, codes)
+    steps: List<Step> = [:kind(kind), :kind(kind), :code(code), :kind_and_code(kind, code)]
+    pattern.push(one_of(edit rng, steps))
+  }
+
+  category = one_of(edit rng, categories)
+  can_retry = rng.below(3) > 0
+  Rule { pattern, category, can_retry, message: if rng.below(3) > 0 { `<{id}>` } else { none } }
+}
+
+// The rules are drawn one at a time, and those that a table would refuse are left out.
+fn random_rules(edit rng: random.Rng) -> List<Rule> {
+  var rules = List<Rule>()
+  for _ in 0..rng.below(8) {
+    rules.push(random_rule(edit rng))
+    _ = Table(rules, otherwise: outage) catch :unreachable_rule(_, _) {
+      _ = rules.pop()
+      continue
+    }
+  }
+
+  rules
+}
+
+fn error_at(top: Error, path: [Int]) -> Error {
+  if path.is_empty() { top } else { error_at(top.causes[path[0]], path[1..]) }
+}
+
+fn branch_paths(error: Error) -> List<List<Int>> {
+  if error.is_opaque or error.causes.is_empty() { return [[]] }
+
+  var paths = List<List<Int>>()
+  for position, cause in error.causes {
+    for path in branch_paths(cause) { paths.push([position] + path) }
+  }
+
+  paths
+}
+
+fn fits(step: Step, error: Error) -> Bool {
+  match step {
+    :kind(kind) => error.kind == kind
+    :code(code) => error.code == code
+    :kind_and_code(kind, code) => error.kind == kind and error.code == code
+  }
+}
+
+// Tries every way to place the steps along a branch, and returns the depths of the first that
+// works.
+fn placement(steps: [Step], top: Error, path: [Int], from_depth: Int) -> List<Int>? {
+  if steps.is_empty() { return [] }
+  for depth in from_depth..=path.size {
+    if not fits(steps[0], error_at(top, path[..depth])) { continue }
+    if placement(steps[1..], top, path, depth + 1) is some(rest) { return [depth] + rest }
+  }
+
+  none
+}
+
+fn branch_verdict(rules: [Rule], top: Error, path: [Int]) -> Verdict {
+  index = rules.find_where(rule => placement(rule.pattern, top, path, 0) is not none)
+  rule = if index is some(at) { rules[at] } else { Rule { pattern: [], category: outage } }
+  var depths = placement(rule.pattern, top, path, 0) else panic("the rule matches")
+  if depths.is_empty() { depths.push(path.size) }
+
+  var message = copy rule.category.message
+  for depth in depths {
+    error = error_at(top, path[..depth])
+    if rule.message is not none and error.public_fields.get("id") is some(id) { message = "<{id}>" }
+  }
+
+  cause_path = path[..depths[depths.size - 1]]
+  cause = error_at(top, cause_path)
+  Verdict {
+    category: rule.category,
+    message,
+    can_retry: rule.can_retry,
+    cause: Cause { kind: cause.kind, code: cause.code, path: cause_path },
+    rule_index: index.map(at => Size(at)),
+  }
+}
+
+fn plain_verdict(rules: [Rule], top: Error) -> Verdict {
+  verdicts = branch_paths(top).map(path => branch_verdict(rules, top, path))
+  ranked =
+    verdicts.sorted_by(v => (-v.category.severity, v.can_retry, v.rule_index else rules.size))
+  Verdict { ..ranked[0], can_retry: verdicts.all(verdict => verdict.can_retry) }
+}
+
+test "every part of a verdict agrees with the plain version" (seed: u64) {
+  var rng = random.new(seed)
+  rules = random_rules(edit rng)
+  table = Table(rules, otherwise: outage)
+  for _ in 0..20 {
+    error = random_error(edit rng, 5)
+    verdict = table.classify(error)
+    expect verdict == plain_verdict(rules, error)
+    expect not verdict.message.contains("private")
+  }
+}
+
+// The chain that has least in common with other rules, among those that a pattern matches.
+fn sparest_chain(pattern: [Step]) -> Error {
+  var error = Error("other")
+  for step in reverse pattern {
+    wrapper = match step {
+      :kind(kind) => Error(kind)
+      :code(code) => Error("other", code)
+      :kind_and_code(kind, code) => Error(kind, code)
+    }
+
+    error = wrapper.caused_by(error)
+  }
+
+  error
+}
+
+test "a rule is refused just when its own example goes to an earlier rule" (seed: u64) {
+  var rng = random.new(seed)
+  rules = random_rules(edit rng)
+  added = random_rule(edit rng)
+  if plain_verdict(rules, sparest_chain(added.pattern)).rule_index is some(earlier) {
+    _ = Table(rules + [added], otherwise: outage) catch refusal {
+      expect refusal == :unreachable_rule(rules.size, earlier)
+      return
+    }
+
+    panic("the table should have been refused")
+  } else {
+    table = Table(rules + [added], otherwise: outage)
+    expect table.classify(sparest_chain(added.pattern)).rule_index == rules.size
+  }
+}

@@ -15,15 +15,27 @@ type Visit { error: read Error, depth: Size }
 // This keeps its own stack, since an error that's wrapped on each pass of a loop can be deeper than
 // a recursion could follow.
 pub fn outline_of(top: Error) -> List<Line> {
+  claim identical(as_entries(result), entries(top, 0))
+
   var lines = List<Line>(), pending: List<Visit> = [Visit { error: top, depth: 0 }]
   while pending.pop() is some(visit) {
+    invariant identical(as_entries(lines) + entries_left(pending), entries(top, 0))
+
     Visit { error, depth } = visit
     face = Face { kind: error.kind, code: error.code, public_fields: error.public_fields }
     ends_branch = error.is_opaque or error.causes.is_empty()
     lines.push(Line { face, depth, ends_branch })
     if ends_branch { continue }
 
-    for cause in reverse error.causes { pending.push(Visit { error: cause, depth: depth + 1 }) }
+    spec later = entries_left(pending)
+    for at, cause in reverse error.causes {
+      invariant identical(
+        entries_left(pending),
+        error.causes[at..].flat_map(each => entries(each, depth + 1)) + later,
+      )
+
+      pending.push(Visit { error: cause, depth: depth + 1 })
+    }
   }
 
   lines
@@ -53,4 +65,31 @@ pub fn last_chain(lines: [Line]) -> Chain {
   faces.reverse()
   path.reverse()
   Chain { faces, path }
+}
+
+// The claims are written in terms of these definitions, which are never compiled.
+
+// A Line whose depth has no limit.
+pub spec data Entry { face: Face, depth: Int, ends_branch: Bool }
+
+pub spec fn as_entries(lines: [Line]) -> [Entry] {
+  lines.map(line => Entry { face: line.face, depth: line.depth, ends_branch: line.ends_branch })
+}
+
+pub spec fn face_of(error: Error) -> Face {
+  Face { kind: error.kind, code: error.code, public_fields: error.public_fields }
+}
+
+pub spec fn is_branch_end(error: Error) -> Bool { error.is_opaque or error.causes.size == 0 }
+
+// The outline of an error that's at this depth.
+pub spec fn entries(error: Error, depth: Int) -> [Entry] {
+  entry = Entry { face: face_of(error), depth, ends_branch: is_branch_end(error) }
+  if is_branch_end(error) { return [entry] }
+  [entry] + error.causes.flat_map(cause => entries(cause, depth + 1))
+}
+
+spec fn entries_left(pending: [Visit]) -> [Entry] {
+  next = pending.last() else return []
+  entries(next.error, next.depth) + entries_left(pending[..pending.size - 1])
 }

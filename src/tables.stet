@@ -102,8 +102,9 @@ fn check_categories(rules: [Rule], otherwise: Category) {
 }
 
 // The most severe branch gives the category, but any branch can forbid a retry.
-pub fn Table.classify(self, error: Error) -> Verdict {
-  lines = outline_of(error)
+pub fn Table.classify(self, error: Error) -> Verdict { @classify_outline(outline_of(error)) }
+
+fn Table.classify_outline(self, lines: [Line]) -> Verdict {
   picks = @pick_rows(lines)
 
   // The last line always ends a branch. Going backward lets the first of equal branches win.

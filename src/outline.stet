@@ -89,6 +89,13 @@ pub spec fn entries(error: Error, depth: Int) -> [Entry] {
   [entry] + error.causes.flat_map(cause => entries(cause, depth + 1))
 }
 
+// The chain from the top error down to the last entry of an outline.
+pub spec fn chain_down_to(outline: [Entry]) -> [Face] {
+  last = outline.last() else return []
+  previous = chain_down_to(outline[..outline.size - 1])
+  previous[..max(0, min(last.depth, previous.size))] + [last.face]
+}
+
 spec fn entries_left(pending: [Visit]) -> [Entry] {
   next = pending.last() else return []
   entries(next.error, next.depth) + entries_left(pending[..pending.size - 1])

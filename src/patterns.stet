@@ -2,7 +2,7 @@
 // each step, in that order, with any number of others before, between and after them. There's no
 // way to ask for a direct cause, since a new wrapper would then change what matches.
 
-import ./outline { Face, Line }
+import ./outline { Face, Line, as_entries, chain_down_to }
 
 // Describes one error. Kinds and codes are compared exactly.
 pub type Step = kind(Text) | code(Text) | kind_and_code(Text, Text)
@@ -18,13 +18,33 @@ fn Step.matches(self, face: Face) -> Bool {
 // Says for each line whether the pattern matches the chain from the top error down to that line.
 // Branches share the work on their common wrappers, so this takes one pass over the outline.
 pub fn matches_by_line(pattern: [Step], lines: [Line]) -> List<Bool> {
+  spec outline = as_entries(lines)
+
+  claim result.size == lines.size
+  claim every at in 0..lines.size {
+    result[at] == appears_in(pattern, chain_down_to(outline[..at + 1]))
+  }
+
   // progress[n] is the number of steps that the first n errors of the current chain have matched.
   var progress: List<Size> = [0], matches = List<Bool>()
-  for line in lines {
+  for at, line in lines {
+    invariant tracks(progress, pattern, chain_down_to(outline[..at]))
+    invariant matches.size == at
+    invariant every done in 0..at {
+      matches[done] == appears_in(pattern, chain_down_to(outline[..done + 1]))
+    }
+
+    spec previous = chain_down_to(outline[..at])
+    spec chain = chain_down_to(outline[..at + 1])
     progress.truncate(line.depth + 1)
     var matched = progress[line.depth]
     if matched < pattern.size and pattern[matched].matches(line.face) { matched += 1 }
     progress.push(matched)
+    prove identical(outline[..at + 1][..at], outline[..at])
+    prove identical(chain, previous[..line.depth] + [line.face])
+    prove every n in 0..=line.depth { identical(chain[..n], previous[..n]) }
+    prove matched == steps_found(pattern, chain)
+    proof earliest_matches_suffice(pattern, chain, pattern.size)
     matches.push(matched == pattern.size)
   }
 
@@ -58,4 +78,49 @@ pub fn covers(general: [Step], specific: [Step]) -> Bool {
 fn Step.covers(self, other: Step) -> Bool {
   :kind_and_code(kind, code) = other else return self == other
   self == other or self == :kind(kind) or self == :code(code)
+}
+
+// The claims are written in terms of these definitions, which are never compiled.
+
+pub spec fn describes(step: Step, face: Face) -> Bool {
+  match step {
+    :kind(kind) => kind == face.kind
+    :code(code) => face.code is some(actual) and code == actual
+    :kind_and_code(kind, code) => kind == face.kind and face.code is some(actual) and code == actual
+  }
+}
+
+// Whether there's any way to give each step its own error of the chain, in order.
+pub spec fn appears_in(pattern: [Step], chain: [Face]) -> Bool {
+  step = pattern.last() else return true
+  face = chain.last() else return false
+  above = chain[..chain.size - 1]
+  appears_in(pattern, above)
+    or (describes(step, face) and appears_in(pattern[..pattern.size - 1], above))
+}
+
+// How many steps are matched if each takes the first error that fits.
+pub spec fn steps_found(pattern: [Step], chain: [Face]) -> Int {
+  claim 0 <= result <= pattern.size
+
+  face = chain.last() else return 0
+  found = steps_found(pattern, chain[..chain.size - 1])
+  if found < pattern.size and describes(pattern[found], face) { found + 1 } else { found }
+}
+
+spec fn tracks(progress: [Size], pattern: [Step], chain: [Face]) -> Bool {
+  progress.size == chain.size + 1
+    and every n in 0..=chain.size { progress[n] == steps_found(pattern, chain[..n]) }
+}
+
+// Taking the first error that fits never misses a match that a later one would have given.
+pub proof fn earliest_matches_suffice(pattern: [Step], chain: [Face], count: Int) {
+  require 0 <= count <= pattern.size
+
+  claim appears_in(pattern[..count], chain) == (count <= steps_found(pattern, chain))
+
+  if chain.size > 0 and count > 0 {
+    earliest_matches_suffice(pattern, chain[..chain.size - 1], count)
+    earliest_matches_suffice(pattern, chain[..chain.size - 1], count - 1)
+  }
 }

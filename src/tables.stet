@@ -1,8 +1,13 @@
 // A table of rules, which picks a rule for each branch of an error and combines the branches.
 
+part proofs/tables
+
 import ./errors { Error }
-import ./outline { Line, last_chain, outline_of }
-import ./patterns { Step, covers, matched_depths, matches_by_line }
+import ./outline {
+  Entry, Face, Line, as_entries, chain_down_to, entries, face_of, is_branch_end, last_chain,
+  outline_of,
+}
+import ./patterns { Step, appears_in, covers, matched_depths, matches_by_line }
 import ./templates { Template }
 
 // A higher severity is worse. The message is plain text, and has to be safe to show to anyone.
@@ -54,10 +59,18 @@ type Row { pattern: List<Step>, category: Category, can_retry: Bool, template: T
 // The last row is the fallback, which comes after the user's rules and matches every branch.
 pub type Table { rows: List<Row> }
   claim @rows.size > 0 and @rows[@rows.size - 1].pattern.is_empty()
+  claim not @rows[@rows.size - 1].can_retry
 
 // Each branch gets the first rule that matches it. One that matches none gets the category
 // `otherwise`, and can't be retried.
 pub fn Table.new(rules: [Rule], otherwise: Category) -> Table fails TableError {
+  // The rows are the caller's rules, in order, and then the fallback.
+  claim if succeeds {
+    result.rows.size == rules.size + 1
+      and result.rows[rules.size].category == otherwise
+      and every index, rule in rules { follows(result.rows[index], rule) }
+  }
+
   check_order(rules)
   check_categories(rules, otherwise)
 
@@ -102,20 +115,39 @@ fn check_categories(rules: [Rule], otherwise: Category) {
 }
 
 // The most severe branch gives the category, but any branch can forbid a retry.
-pub fn Table.classify(self, error: Error) -> Verdict { @classify_outline(outline_of(error)) }
+pub fn Table.classify(self, error: Error) -> Verdict {
+  claim @is_verdict_on(@branch_rows([], error), result)
+
+  proof outline_has_the_branches(self, [], [], error)
+  @classify_outline(outline_of(error))
+}
 
 fn Table.classify_outline(self, lines: [Line]) -> Verdict {
-  picks = @pick_rows(lines)
+  spec outline = as_entries(lines)
 
-  // The last line always ends a branch. Going backward lets the first of equal branches win.
-  var worst = lines.size - 1, can_retry = true
-  for at, line in reverse lines {
+  claim @is_verdict_on(@outline_rows(outline), result)
+
+  picks = @pick_rows(lines)
+  var worst: Size? = none, can_retry = true
+  for at, line in lines {
+    invariant can_retry == every row in @outline_rows(outline[..at]) { @rows[row].can_retry }
+    invariant if worst is some(end) {
+      end < at and @is_worst(picks[end], @outline_rows(outline[..at]))
+    } else {
+      @outline_rows(outline[..at]).size == 0
+    }
+
+    prove identical(outline[..at + 1][..at], outline[..at])
+    prove @outline_rows(outline[..at + 1])
+      == @outline_rows(outline[..at]) + if line.ends_branch { [picks[at]] } else { [] }
     if not line.ends_branch { continue }
     can_retry = can_retry and @rows[picks[at]].can_retry
-    if not @outranks(picks[worst], picks[at]) { worst = at }
+    if worst is some(end) and not @outranks(picks[at], picks[end]) { continue }
+    worst = at
   }
 
-  @verdict_for(picks[worst], lines[..=worst], can_retry)
+  end = worst else panic("every error has a branch")
+  @verdict_for(picks[end], lines[..=end], can_retry)
 }
 
 // Describes the branch that ends at the last of these lines, which picked this row.
@@ -137,9 +169,27 @@ fn Table.verdict_for(self, row_index: Size, lines: [Line], can_retry: Bool) -> V
 
 // Returns, for each line, the first row that matches the chain down to that line.
 fn Table.pick_rows(self, lines: [Line]) -> List<Size> {
+  spec outline = as_entries(lines)
+
+  claim result.size == lines.size
+  claim every at, pick in result { pick == @first_match(chain_down_to(outline[..at + 1]), 0) }
+
   var picks = List<Size>.filled(lines.size, @rows.size - 1)
   for index in reverse 0..@rows.size - 1 {
+    invariant picks.size == lines.size
+    invariant every at, pick in picks {
+      pick == @first_match(chain_down_to(outline[..at + 1]), index)
+    }
+
     for at, matches in matches_by_line(@rows[index].pattern, lines) {
+      invariant picks.size == lines.size
+      invariant every other, pick in picks {
+        pick == @first_match(
+          chain_down_to(outline[..other + 1]),
+          if other < at { index } else { index + 1 },
+        )
+      }
+
       if matches { picks[at] = index }
     }
   }
@@ -157,4 +207,47 @@ fn Table.outranks(self, index: Size, other_index: Size) -> Bool {
   }
 
   if row.can_retry != other.can_retry { other.can_retry } else { index < other_index }
+}
+
+// The claims are written in terms of these definitions, which are never compiled.
+
+spec fn follows(row: Row, rule: Rule) -> Bool {
+  row.pattern == rule.pattern and row.category == rule.category and row.can_retry == rule.can_retry
+}
+
+// The first row from `start` on that matches a chain.
+spec fn Table.first_match(self, chain: [Face], start: Int) -> Int {
+  decreases max(0, @rows.size - start)
+  claim 0 <= result < @rows.size
+
+  if start < 0 or start >= @rows.size - 1 { return @rows.size - 1 }
+  if appears_in(@rows[start].pattern, chain) { start } else { @first_match(chain, start + 1) }
+}
+
+// The row for each branch of an error, which is beneath the chain `above`.
+spec fn Table.branch_rows(self, above: [Face], error: Error) -> [Int] {
+  chain = above + [face_of(error)]
+  if is_branch_end(error) { return [@first_match(chain, 0)] }
+  error.causes.flat_map(cause => @branch_rows(chain, cause))
+}
+
+// Whether a verdict is the right one for branches that have these rows.
+spec fn Table.is_verdict_on(self, picked: [Int], verdict: Verdict) -> Bool {
+  winner = verdict.rule_index else @rows.size - 1
+  @is_worst(winner, picked)
+    and verdict.category == @rows[winner].category
+    and verdict.can_retry == every row in picked { @rows[row].can_retry }
+}
+
+spec fn Table.is_worst(self, winner: Int, picked: [Int]) -> Bool {
+  picked.has(winner)
+    and (every row in picked { 0 <= row < @rows.size })
+    and every row in picked { row == winner or @is_worse(winner, row) }
+}
+
+spec fn Table.is_worse(self, a: Int, b: Int) -> Bool {
+  gap = @rows[a].category.severity - @rows[b].category.severity
+  forbids_retry_alone = not @rows[a].can_retry and @rows[b].can_retry
+  gap > 0
+    or (gap == 0 and (forbids_retry_alone or (@rows[a].can_retry == @rows[b].can_retry and a < b)))
 }

@@ -1,13 +1,16 @@
 // A table of rules, which picks a rule for each branch of an error and combines the branches.
 
-part proofs/tables
+part proofs/laws, proofs/tables
 
 import ./errors { Error }
 import ./outline {
   Entry, Face, Line, as_entries, chain_down_to, entries, face_of, is_branch_end, last_chain,
   outline_of,
 }
-import ./patterns { Step, appears_in, covers, matched_depths, matches_by_line }
+import ./patterns {
+  Step, appears_in, covers, describes, earliest_matches_suffice, matched_depths, matches_by_line,
+  steps_found,
+}
 import ./templates { Template }
 
 // A higher severity is worse. The message is plain text, and has to be safe to show to anyone.
@@ -234,6 +237,7 @@ spec fn Table.branch_rows(self, above: [Face], error: Error) -> [Int] {
 // Whether a verdict is the right one for branches that have these rows.
 spec fn Table.is_verdict_on(self, picked: [Int], verdict: Verdict) -> Bool {
   winner = verdict.rule_index else @rows.size - 1
+  if verdict.rule_index is not none and winner == @rows.size - 1 { return false }
   @is_worst(winner, picked)
     and verdict.category == @rows[winner].category
     and verdict.can_retry == every row in picked { @rows[row].can_retry }

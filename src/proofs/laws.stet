@@ -1,0 +1,148 @@
+// The package's laws, each of which compares two calls. This file is only here for its proofs.
+
+part of tables
+
+// Whether two errors differ only in their private fields and in what's beneath opaque errors.
+spec fn look_alike(a: Error, b: Error) -> Bool {
+  a.kind == b.kind
+    and a.code == b.code
+    and identical(a.public_fields, b.public_fields)
+    and a.is_opaque == b.is_opaque
+    and (a.is_opaque
+      or (a.causes.size == b.causes.size
+        and every i in 0..a.causes.size { look_alike(a.causes[i], b.causes[i]) }))
+}
+
+// No part of a verdict depends on a private field, or on anything beneath an opaque error.
+pub proof fn hidden_parts_change_nothing(table: Table, a: Error, b: Error) {
+  require look_alike(a, b)
+
+  claim if table.classify(a) returns first and table.classify(b) returns second { first == second }
+
+  outlines_agree(a, b, 0)
+}
+
+proof fn outlines_agree(a: Error, b: Error, depth: Int) {
+  require look_alike(a, b)
+
+  claim identical(entries(a, depth), entries(b, depth))
+
+  if not a.is_opaque {
+    prove every i in 0..a.causes.size {
+      identical(entries(a.causes[i], depth + 1), entries(b.causes[i], depth + 1))
+    } by {
+      outlines_agree(a.causes[i], b.causes[i], depth + 1)
+    }
+  }
+}
+
+// Whether `part` is the same error as `bundle`, but with just one of its causes.
+spec fn keeps_one_cause(bundle: Error, position: Int, part: Error) -> Bool {
+  identical(face_of(part), face_of(bundle))
+    and part.is_opaque == bundle.is_opaque
+    and 0 <= position < bundle.causes.size
+    and identical(part.causes, [bundle.causes[position]])
+}
+
+// Whatever a failure is bundled with, it doesn't become retryable or less severe.
+pub proof fn siblings_excuse_nothing(table: Table, bundle: Error, position: Int, part: Error) {
+  require keeps_one_cause(bundle, position, part)
+
+  claim if table.classify(bundle) returns together and table.classify(part) returns alone {
+    together.category.severity >= alone.category.severity
+      and (alone.can_retry or not together.can_retry)
+  }
+
+  if not bundle.is_opaque {
+    chain = [face_of(bundle)]
+    prove table.branch_rows([], part) == table.branch_rows(chain, bundle.causes[position])
+  }
+
+  prove every row in table.branch_rows([], part) { table.branch_rows([], bundle).has(row) }
+}
+
+spec fn Table.mentions(self, error: Error) -> Bool {
+  any row in @rows {
+    any step in row.pattern { describes(step, face_of(error)) }
+  }
+}
+
+spec fn Table.is_unmentioned_wrapper(self, error: Error) -> Bool {
+  error.causes.size == 1 and not error.is_opaque and not @mentions(error)
+}
+
+// Whether `wrapped` is `plain` with any number of unmentioned wrappers added, at any depths.
+spec fn Table.adds_wrappers(self, plain: Error, wrapped: Error) -> Bool {
+  if @is_unmentioned_wrapper(wrapped) and @adds_wrappers(plain, wrapped.causes[0]) { return true }
+  plain.kind == wrapped.kind
+    and plain.code == wrapped.code
+    and plain.is_opaque == wrapped.is_opaque
+    and plain.causes.size == wrapped.causes.size
+    and every i in 0..wrapped.causes.size { @adds_wrappers(plain.causes[i], wrapped.causes[i]) }
+}
+
+// Wrappers that no rule mentions change neither the category nor the decision.
+pub proof fn wrappers_change_nothing(table: Table, plain: Error, wrapped: Error) {
+  require table.adds_wrappers(plain, wrapped)
+
+  claim if table.classify(plain) returns before and table.classify(wrapped) returns after {
+    before.category == after.category
+      and before.can_retry == after.can_retry
+      and before.rule_index == after.rule_index
+  }
+
+  branch_rows_agree(table, [], plain, [], wrapped)
+}
+
+// Whether every rule has got equally far along two chains.
+spec fn Table.is_level(self, a: [Face], b: [Face]) -> Bool {
+  every row in @rows { steps_found(row.pattern, a) == steps_found(row.pattern, b) }
+}
+
+proof fn branch_rows_agree(
+  table: Table,
+  above_plain: [Face],
+  plain: Error,
+  above_wrapped: [Face],
+  wrapped: Error,
+) {
+  require table.adds_wrappers(plain, wrapped), table.is_level(above_plain, above_wrapped)
+
+  claim table.branch_rows(above_plain, plain) == table.branch_rows(above_wrapped, wrapped)
+
+  plain_chain = above_plain + [face_of(plain)]
+  wrapped_chain = above_wrapped + [face_of(wrapped)]
+  prove identical(plain_chain[..above_plain.size], above_plain)
+  prove identical(wrapped_chain[..above_wrapped.size], above_wrapped)
+  if table.is_unmentioned_wrapper(wrapped) and table.adds_wrappers(plain, wrapped.causes[0]) {
+    branch_rows_agree(table, above_plain, plain, wrapped_chain, wrapped.causes[0])
+  } else if is_branch_end(plain) {
+    first_matches_agree(table, plain_chain, wrapped_chain, 0)
+  } else {
+    prove every i in 0..wrapped.causes.size {
+      table.branch_rows(plain_chain, plain.causes[i])
+        == table.branch_rows(wrapped_chain, wrapped.causes[i])
+    } by {
+      branch_rows_agree(table, plain_chain, plain.causes[i], wrapped_chain, wrapped.causes[i])
+    }
+
+    flat_map_same(
+      plain.causes,
+      cause => table.branch_rows(plain_chain, cause),
+      wrapped.causes,
+      cause => table.branch_rows(wrapped_chain, cause),
+    )
+  }
+}
+
+proof fn first_matches_agree(table: Table, a: [Face], b: [Face], start: Int) {
+  require table.is_level(a, b), 0 <= start < table.rows.size
+  decreases table.rows.size - start
+
+  claim table.first_match(a, start) == table.first_match(b, start)
+
+  pattern = table.rows[start].pattern
+  earliest_matches_suffice(pattern, a, pattern.size)
+  earliest_matches_suffice(pattern, b, pattern.size)
+  if start + 1 < table.rows.size { first_matches_agree(table, a, b, start + 1) }
+}

@@ -27,6 +27,8 @@ pub fn Error.caused_by_all(take self, take causes: List<Error>) -> Error {
 
 // Hides all of the error's causes from the rules, including any that are added later.
 pub fn Error.as_opaque(take self) -> Error {
+  claim result.is_opaque
+
   @is_opaque = true
   self
 }
@@ -40,6 +42,11 @@ pub fn Error.with_public(take self, take name: Text, take value: Text) -> Error 
 
 // Sets a field that no message shows. It replaces any field of that name.
 pub fn Error.with_private(take self, take name: Text, take value: Text) -> Error {
+  claim not result.public_fields.has(old name)
+  claim every other: Text {
+    other == old name or result.public_fields.get(other) == (old @public_fields).get(other)
+  }
+
   _ = @public_fields.swap_remove(name)
   @private_fields[name] = value
   self

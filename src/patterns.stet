@@ -34,17 +34,11 @@ pub fn matches_by_line(pattern: [Step], lines: [Line]) -> List<Bool> {
       matches[done] == appears_in(pattern, chain_down_to(outline[..done + 1]))
     }
 
-    spec previous = chain_down_to(outline[..at])
-    spec chain = chain_down_to(outline[..at + 1])
     progress.truncate(line.depth + 1)
     var matched = progress[line.depth]
     if matched < pattern.size and pattern[matched].matches(line.face) { matched += 1 }
     progress.push(matched)
-    prove identical(outline[..at + 1][..at], outline[..at])
-    prove identical(chain, previous[..line.depth] + [line.face])
-    prove every n in 0..=line.depth { identical(chain[..n], previous[..n]) }
-    prove matched == steps_found(pattern, chain)
-    proof earliest_matches_suffice(pattern, chain, pattern.size)
+    proof earliest_matches_suffice(pattern, chain_down_to(outline[..at + 1]), pattern.size)
     matches.push(matched == pattern.size)
   }
 

@@ -140,9 +140,6 @@ fn Table.classify_outline(self, lines: [Line]) -> Verdict {
       @outline_rows(outline[..at]).size == 0
     }
 
-    prove identical(outline[..at + 1][..at], outline[..at])
-    prove @outline_rows(outline[..at + 1])
-      == @outline_rows(outline[..at]) + if line.ends_branch { [picks[at]] } else { [] }
     if not line.ends_branch { continue }
     can_retry = can_retry and @rows[picks[at]].can_retry
     if worst is some(end) and not @outranks(picks[at], picks[end]) { continue }
@@ -179,20 +176,7 @@ fn Table.pick_rows(self, lines: [Line]) -> List<Size> {
 
   var picks = List<Size>.filled(lines.size, @rows.size - 1)
   for index in reverse 0..@rows.size - 1 {
-    invariant picks.size == lines.size
-    invariant every at, pick in picks {
-      pick == @first_match(chain_down_to(outline[..at + 1]), index)
-    }
-
     for at, matches in matches_by_line(@rows[index].pattern, lines) {
-      invariant picks.size == lines.size
-      invariant every other, pick in picks {
-        pick == @first_match(
-          chain_down_to(outline[..other + 1]),
-          if other < at { index } else { index + 1 },
-        )
-      }
-
       if matches { picks[at] = index }
     }
   }

@@ -53,11 +53,6 @@ pub proof fn siblings_excuse_nothing(table: Table, bundle: Error, position: Int,
       and (alone.can_retry or not together.can_retry)
   }
 
-  if not bundle.is_opaque {
-    chain = [face_of(bundle)]
-    prove table.branch_rows([], part) == table.branch_rows(chain, bundle.causes[position])
-  }
-
   prove every row in table.branch_rows([], part) { table.branch_rows([], bundle).has(row) }
 }
 
@@ -112,8 +107,6 @@ proof fn branch_rows_agree(
 
   plain_chain = above_plain + [face_of(plain)]
   wrapped_chain = above_wrapped + [face_of(wrapped)]
-  prove identical(plain_chain[..above_plain.size], above_plain)
-  prove identical(wrapped_chain[..above_wrapped.size], above_wrapped)
   if table.is_unmentioned_wrapper(wrapped) and table.adds_wrappers(plain, wrapped.causes[0]) {
     branch_rows_agree(table, above_plain, plain, wrapped_chain, wrapped.causes[0])
   } else if is_branch_end(plain) {

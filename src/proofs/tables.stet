@@ -28,14 +28,8 @@ proof fn outline_has_the_branches(table: Table, before: [Entry], above: [Face], 
   chain = above + [face_of(error)]
   opened =
     before + [Entry { face: face_of(error), depth: above.size, ends_branch: is_branch_end(error) }]
-  prove identical(opened[..before.size], before)
-  prove identical(chain_down_to(opened), chain)
   if not is_branch_end(error) {
     outline_has_each_cause(table, opened, chain, error.causes, error.causes.size)
-    prove identical(
-      after,
-      opened + error.causes[..error.causes.size].flat_map(cause => entries(cause, chain.size)),
-    )
   }
 }
 
@@ -59,6 +53,5 @@ proof fn outline_has_each_cause(
     earlier = before + causes[..count - 1].flat_map(cause => entries(cause, above.size))
     outline_has_each_cause(table, before, above, causes, count - 1)
     outline_has_the_branches(table, earlier, above, causes[count - 1])
-    prove identical(after, earlier + entries(causes[count - 1], above.size))
   }
 }

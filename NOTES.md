@@ -13,3 +13,12 @@
 4. Adding a wrapper that no rule mentions, at any depth, never changes the category.
 5. A milder failure never hides a more severe one that's bundled with it.
 6. Every error gets an answer, however deep or wide it is, and one that no rule matches is never retried.
+
+## Other rules
+- Kinds, codes and field names are compared exactly, so case matters, and an empty code isn't a missing one.
+- One error can match only one step of a pattern. To ask for a kind and a code on the same error, use `:kind_and_code`.
+- If a pattern fits a branch in several ways, each step takes the outermost error that fits.
+- An empty pattern counts as matching the last error of the branch, so its message can use that error's public fields.
+- A bundle with no causes is an ordinary error of its kind, and isn't retryable unless a rule says so.
+- A field that's set twice keeps the later value and the later marking.
+- A category's message is used as it's written, with no placeholders.

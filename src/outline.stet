@@ -16,10 +16,12 @@ type Visit { error: read Error, depth: Size }
 // a recursion could follow.
 pub fn outline_of(top: Error) -> List<Line> {
   claim identical(as_entries(result), entries(top, 0))
+  claim terminates
 
   var lines = List<Line>(), pending: List<Visit> = [Visit { error: top, depth: 0 }]
   while pending.pop() is some(visit) {
     invariant identical(as_entries(lines) + entries_left(pending), entries(top, 0))
+    decreases entries_left(pending).size
 
     Visit { error, depth } = visit
     face = Face { kind: error.kind, code: error.code, public_fields: error.public_fields }

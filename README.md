@@ -66,7 +66,7 @@ In a rule's `message`, `{name}` stands for a public field of one of the errors t
 ## What's proved
 These hold for every table and error, whenever `classify` returns:
 - Each branch gets the first rule that matches it, and the verdict has the category of the most severe of those rules.
-- A retry is allowed exactly when every branch's rule allows it, and never if a branch matches no rule. Bundling a failure with others never makes it retryable or less severe.
+- A retry is allowed exactly when every branch's rule allows it, and never if a branch matches no rule. A bundle is never less severe, or easier to retry, than it would be with just one of its causes.
 - Private fields, and whatever is beneath an opaque error, have no effect on any part of a verdict, including its message.
 - Adding wrappers, at any depths, changes neither the category nor the decision, if they aren't opaque and no step of any rule matches them.
 

@@ -44,7 +44,7 @@ spec fn keeps_one_cause(bundle: Error, position: Int, part: Error) -> Bool {
     and identical(part.causes, [bundle.causes[position]])
 }
 
-// Whatever a failure is bundled with, it doesn't become retryable or less severe.
+// A bundle is never less severe, or easier to retry, than it would be with just one of its causes.
 pub proof fn siblings_excuse_nothing(table: Table, bundle: Error, position: Int, part: Error) {
   require keeps_one_cause(bundle, position, part)
 

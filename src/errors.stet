@@ -10,24 +10,39 @@ pub type Error {
   pub readonly public_fields: Map<Text, Text> = Map(),
   private_fields: Map<Text, Text> = Map(),
 }
+  // No field is both private and public.
+  claim every name, _ in @private_fields { not @public_fields.has(name) }
 
-pub fn Error.new(take kind: Text, take code: Text? = none) -> Error { Error { kind, code } }
+// Each call that builds an error claims all that it changes, and that it leaves the rest alone.
+pub fn Error.new(take kind: Text, take code: Text? = none) -> Error {
+  claim result.kind == old kind and result.code == old code
+  claim not result.is_opaque and result.causes.is_empty()
+  claim result.public_fields.is_empty() and result.private_fields.is_empty()
+
+  Error { kind, code }
+}
 
 // Adds a cause, after any that the error already has.
 pub fn Error.caused_by(take self, take cause: Error) -> Error {
+  claim identical(result.causes, old @causes + [old cause])
+  claim identical(result, Error { ..old self, causes: result.causes })
+
   @causes.push(cause)
   self
 }
 
 // Adds several causes, after any that the error already has.
 pub fn Error.caused_by_all(take self, take causes: List<Error>) -> Error {
+  claim identical(result.causes, old @causes + old causes)
+  claim identical(result, Error { ..old self, causes: result.causes })
+
   @causes.append(causes)
   self
 }
 
 // Hides all of the error's causes from the rules, including any that are added later.
 pub fn Error.as_opaque(take self) -> Error {
-  claim result.is_opaque
+  claim identical(result, Error { ..old self, is_opaque: true })
 
   @is_opaque = true
   self
@@ -35,6 +50,9 @@ pub fn Error.as_opaque(take self) -> Error {
 
 // Sets a field that public messages may show. It replaces any field of that name.
 pub fn Error.with_public(take self, take name: Text, take value: Text) -> Error {
+  claim result.public_fields.get(old name) == old value and not result.private_fields.has(old name)
+  claim differ_only_in_field(result, old self, old name)
+
   _ = @private_fields.swap_remove(name)
   @public_fields[name] = value
   self
@@ -42,10 +60,8 @@ pub fn Error.with_public(take self, take name: Text, take value: Text) -> Error 
 
 // Sets a field that no message shows. It replaces any field of that name.
 pub fn Error.with_private(take self, take name: Text, take value: Text) -> Error {
-  claim not result.public_fields.has(old name)
-  claim every other: Text {
-    other == old name or result.public_fields.get(other) == (old @public_fields).get(other)
-  }
+  claim result.private_fields.get(old name) == old value and not result.public_fields.has(old name)
+  claim differ_only_in_field(result, old self, old name)
 
   _ = @public_fields.swap_remove(name)
   @private_fields[name] = value
@@ -53,7 +69,11 @@ pub fn Error.with_private(take self, take name: Text, take value: Text) -> Error
 }
 
 // Returns a private field's value, for the program's own log.
-pub fn Error.private_field(self, name: Str) -> Str? { try @private_fields.get(name) }
+pub fn Error.private_field(self, name: Str) -> Str? {
+  claim result == @private_fields.get(name)
+
+  try @private_fields.get(name)
+}
 
 // Follows a path from this error, in which each number is a position in a list of causes. It passes
 // through opaque errors, since it's for the program's own use.
@@ -63,4 +83,18 @@ pub fn Error.cause_at(self, path: [Int]) -> read Error? {
   var error: read Error = self
   for position in path { error = try error.causes.get(position) }
   error
+}
+
+// The claims are written in terms of these definitions, which are never compiled.
+
+spec fn differ_only_in_field(a: Error, b: Error, name: Text) -> Bool {
+  a.kind == b.kind
+    and a.code == b.code
+    and a.is_opaque == b.is_opaque
+    and identical(a.causes, b.causes)
+    and every other: Text {
+      other == name
+        or (a.public_fields.get(other) == b.public_fields.get(other)
+          and a.private_fields.get(other) == b.private_fields.get(other))
+    }
 }

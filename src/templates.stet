@@ -9,10 +9,16 @@ pub type Template { parts: List<Part> }
 // Reads a message in which {name} stands for a field, and a doubled brace stands for a brace.
 // Returns none if a brace is unmatched or a name is empty.
 pub fn Template.parse(message: Str) -> Template? {
+  claim (result is not none) == is_well_formed(message)
+  claim if result is some(template) { template.tokens() == tokens_in(message) }
+
   var parts = List<Part>(), rest = message
   while rest.find_in(braces) is some(at) {
+    invariant is_well_formed(message) == is_well_formed(rest)
+    invariant tokens_in(message) == parts.flat_map(part => part.tokens()) + tokens_in(rest)
     decreases rest.size
 
+    proof words_stand_for_themselves(rest, at)
     parts.push(:words(rest[..at]))
     rest = rest[at..]
     if rest.starts_with(`{{`) or rest.starts_with(`}}`) {
@@ -26,6 +32,7 @@ pub fn Template.parse(message: Str) -> Template? {
     }
   }
 
+  proof words_stand_for_themselves(rest, rest.size)
   parts.push(:words(rest))
   Template { parts }
 }
@@ -46,4 +53,59 @@ pub fn Template.fill(self, faces: [Face]) -> Text? {
   }
 
   message
+}
+
+// The claims are written in terms of these definitions, which are never compiled.
+
+// What a message means, one byte or placeholder at a time.
+pub spec type Token = byte(u8) | placeholder([u8])
+
+spec fn is_brace(byte: u8) -> Bool { byte == '{' or byte == '}' }
+
+// The token that a message starts with, and the number of bytes that spell it.
+spec fn first_token(message: [u8]) -> (Token, Int)? {
+  claim if result is some((_, size)) { 0 < size <= message.size }
+
+  first = try message.first()
+  if not is_brace(first) { return (Token.byte(first), 1) }
+  if message.size > 1 and message[1] == first { return (Token.byte(first), 2) }
+  if first == '}' { return none }
+
+  name = message[1..][..try message[1..].find('}')]
+  if name.size == 0 or name.has('{') { none } else { (Token.placeholder(name), name.size + 2) }
+}
+
+pub spec fn is_well_formed(message: [u8]) -> Bool {
+  decreases message.size
+
+  (_, size) = first_token(message) else return message.size == 0
+  is_well_formed(message[size..])
+}
+
+pub spec fn tokens_in(message: [u8]) -> [Token] {
+  decreases message.size
+
+  (token, size) = first_token(message) else return []
+  [token] + tokens_in(message[size..])
+}
+
+pub spec fn Template.tokens(self) -> [Token] { @parts.flat_map(part => part.tokens()) }
+
+spec fn Part.tokens(self) -> [Token] {
+  match self {
+    :words(words) => as_tokens(words)
+    :field(name) => [Token.placeholder(name)]
+  }
+}
+
+spec fn as_tokens(words: [u8]) -> [Token] { words.map(byte => Token.byte(byte)) }
+
+proof fn words_stand_for_themselves(message: [u8], count: Int) {
+  require 0 <= count <= message.size, every i in 0..count { not is_brace(message[i]) }
+  decreases count
+
+  claim is_well_formed(message) == is_well_formed(message[count..])
+  claim tokens_in(message) == as_tokens(message[..count]) + tokens_in(message[count..])
+
+  if count > 0 { words_stand_for_themselves(message[1..], count - 1) }
 }

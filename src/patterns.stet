@@ -61,8 +61,15 @@ pub fn matched_depths(pattern: [Step], chain: [Face]) -> List<Size> {
 
 // Returns true if `general` matches every chain that `specific` does.
 pub fn covers(general: [Step], specific: [Step]) -> Bool {
+  claim result == hides(general, specific)
+
   var covered = 0
-  for step in specific {
+  for at, step in specific {
+    invariant 0 <= covered <= general.size
+    invariant every count in 0..=general.size {
+      hides(general[..count], specific[..at]) == (count <= covered)
+    }
+
     if covered < general.size and general[covered].covers(step) { covered += 1 }
   }
 
@@ -93,6 +100,22 @@ pub spec fn appears_in(pattern: [Step], chain: [Face]) -> Bool {
     or (describes(step, face) and appears_in(pattern[..pattern.size - 1], above))
 }
 
+// Whether each of the general steps can be given its own specific one that implies it, in order.
+pub spec fn hides(general: [Step], specific: [Step]) -> Bool {
+  wide = general.last() else return true
+  narrow = specific.last() else return false
+  earlier = specific[..specific.size - 1]
+  hides(general, earlier) or (implies(narrow, wide) and hides(general[..general.size - 1], earlier))
+}
+
+spec fn implies(narrow: Step, wide: Step) -> Bool {
+  match wide {
+    :kind(kind) => narrow is :kind(named) | :kind_and_code(named, _) and named == kind
+    :code(code) => narrow is :code(named) | :kind_and_code(_, named) and named == code
+    :kind_and_code(_, _) => narrow == wide
+  }
+}
+
 // How many steps are matched if each takes the first error that fits.
 pub spec fn steps_found(pattern: [Step], chain: [Face]) -> Int {
   claim 0 <= result <= pattern.size
@@ -116,5 +139,64 @@ pub proof fn earliest_matches_suffice(pattern: [Step], chain: [Face], count: Int
   if chain.size > 0 and count > 0 {
     earliest_matches_suffice(pattern, chain[..chain.size - 1], count)
     earliest_matches_suffice(pattern, chain[..chain.size - 1], count - 1)
+  }
+}
+
+// A pattern that hides another matches every chain that the other does, so refusing the later rule
+// takes nothing from a user.
+pub proof fn hidden_patterns_add_nothing(general: [Step], specific: [Step], chain: [Face]) {
+  require hides(general, specific), appears_in(specific, chain)
+  decreases chain.size
+
+  claim appears_in(general, chain)
+
+  if general.size > 0 {
+    above = chain[..chain.size - 1]
+    earlier = specific[..specific.size - 1]
+    if appears_in(specific, above) {
+      hidden_patterns_add_nothing(general, specific, above)
+    } else if hides(general, earlier) {
+      hidden_patterns_add_nothing(general, earlier, above)
+    } else {
+      hidden_patterns_add_nothing(general[..general.size - 1], earlier, above)
+    }
+  }
+}
+
+// A chain with an error for each step, which has `filler` as its kind if the step doesn't give one.
+spec fn example_of(pattern: [Step], filler: Text) -> [Face] {
+  claim result.size == pattern.size
+
+  step = pattern.last() else return []
+  face = match step {
+    :kind(kind) => Face { kind, code: none, public_fields: Map() }
+    :code(code) => Face { kind: filler, code, public_fields: Map() }
+    :kind_and_code(kind, code) => Face { kind, code, public_fields: Map() }
+  }
+
+  example_of(pattern[..pattern.size - 1], filler) + [face]
+}
+
+// If a pattern doesn't hide another, there's a chain that only the other matches. The filler can be
+// any kind that the first doesn't name.
+pub proof fn other_patterns_add_something(general: [Step], specific: [Step], filler: Text) {
+  require every step in general {
+    not (step is :kind(kind) | :kind_and_code(kind, _) and kind == filler)
+  }
+
+  decreases specific.size
+
+  claim appears_in(specific, example_of(specific, filler))
+  claim appears_in(general, example_of(specific, filler)) == hides(general, specific)
+
+  if specific.size > 0 {
+    other_patterns_add_something(general, specific[..specific.size - 1], filler)
+    if general.size > 0 {
+      other_patterns_add_something(
+        general[..general.size - 1],
+        specific[..specific.size - 1],
+        filler,
+      )
+    }
   }
 }

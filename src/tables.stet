@@ -8,10 +8,10 @@ import ./outline {
   outline_of,
 }
 import ./patterns {
-  Step, appears_in, covers, describes, earliest_matches_suffice, matched_depths, matches_by_line,
-  steps_found,
+  Step, appears_in, covers, describes, earliest_matches_suffice, hides, matched_depths,
+  matches_by_line, steps_found,
 }
-import ./templates { Template }
+import ./templates { Template, is_well_formed, tokens_in }
 
 // A higher severity is worse. The message is plain text, and has to be safe to show to anyone.
 pub data Category { name: Text, severity: Int, message: Text }
@@ -63,10 +63,15 @@ type Row { pattern: List<Step>, category: Category, can_retry: Bool, template: T
 pub type Table { rows: List<Row> }
   claim @rows.size > 0 and @rows[@rows.size - 1].pattern.is_empty()
   claim not @rows[@rows.size - 1].can_retry
+  claim @rows[@rows.size - 1].template is none
 
 // Each branch gets the first rule that matches it. One that matches none gets the category
 // `otherwise`, and can't be retried.
 pub fn Table.new(rules: [Rule], otherwise: Category) -> Table fails TableError {
+  // Every valid table is accepted, and a refusal names a fault that's really there.
+  claim succeeds == is_valid_table(rules, otherwise)
+  claim if fails fault { has_fault(rules, otherwise, fault) }
+
   // The rows are the caller's rules, in order, and then the fallback.
   claim if succeeds {
     result.rows.size == rules.size + 1
@@ -96,6 +101,11 @@ pub fn Table.new(rules: [Rule], otherwise: Category) -> Table fails TableError {
 // A rule that can never be picked is a dangerous mistake. If "retry a timeout" came first, then
 // "don't retry a timeout beneath a payment" would be ignored, and someone would be charged twice.
 fn check_order(rules: [Rule]) {
+  claim succeeds == hides_no_rule(rules)
+  claim if fails fault {
+    fault is :unreachable_rule(index, earlier) and is_hidden_by(rules, index, earlier)
+  }
+
   for index, rule in rules {
     if rules[..index].find_where(earlier => covers(earlier.pattern, rule.pattern))
         is some(hidden_by) {
@@ -107,9 +117,20 @@ fn check_order(rules: [Rule]) {
 // If a name stood for two categories, a caller that compares a verdict with one would miss the
 // other.
 fn check_categories(rules: [Rule], otherwise: Category) {
+  claim succeeds == every name: Text { not is_ambiguous(rules, otherwise, name) }
+  claim if fails fault {
+    fault is :conflicting_category(name) and is_ambiguous(rules, otherwise, name)
+  }
+
   var by_name = Map<Text, Category>()
   by_name[otherwise.name] = otherwise
-  for rule in rules {
+  for at, rule in rules {
+    invariant by_name.get(otherwise.name) == otherwise
+    invariant every i in 0..at { by_name.get(rules[i].category.name) == rules[i].category }
+    invariant every name, known in by_name {
+      known.name == name and (known == otherwise or any i in 0..at { rules[i].category == known })
+    }
+
     category = rule.category
     if by_name.get_or_insert(category.name, category) != category {
       fail TableError.conflicting_category(category.name)
@@ -199,7 +220,52 @@ fn Table.outranks(self, index: Size, other_index: Size) -> Bool {
 // The claims are written in terms of these definitions, which are never compiled.
 
 spec fn follows(row: Row, rule: Rule) -> Bool {
-  row.pattern == rule.pattern and row.category == rule.category and row.can_retry == rule.can_retry
+  row.pattern == rule.pattern
+    and row.category == rule.category
+    and row.can_retry == rule.can_retry
+    and if rule.message is some(message) {
+      row.template is some(template) and template.tokens() == tokens_in(message)
+    } else {
+      row.template is none
+    }
+}
+
+spec fn is_valid_table(rules: [Rule], otherwise: Category) -> Bool {
+  hides_no_rule(rules)
+    and (every name: Text { not is_ambiguous(rules, otherwise, name) })
+    and every rule in rules { not has_bad_message(rule) }
+}
+
+spec fn has_fault(rules: [Rule], otherwise: Category, fault: TableError) -> Bool {
+  match fault {
+    :bad_message(index) => index < rules.size and has_bad_message(rules[index])
+    :unreachable_rule(index, earlier) => is_hidden_by(rules, index, earlier)
+    :conflicting_category(name) => is_ambiguous(rules, otherwise, name)
+  }
+}
+
+spec fn has_bad_message(rule: Rule) -> Bool {
+  rule.message is some(message) and not is_well_formed(message)
+}
+
+spec fn hides_no_rule(rules: [Rule]) -> Bool {
+  every index in 0..rules.size {
+    every earlier in 0..index { not is_hidden_by(rules, index, earlier) }
+  }
+}
+
+spec fn is_hidden_by(rules: [Rule], index: Int, earlier: Int) -> Bool {
+  0 <= earlier < index < rules.size and hides(rules[earlier].pattern, rules[index].pattern)
+}
+
+// Whether two different categories have this name.
+spec fn is_ambiguous(rules: [Rule], otherwise: Category, name: Text) -> Bool {
+  any rule in rules {
+    rule.category.name == name
+      and ((otherwise.name == name and otherwise != rule.category) or any other in rules {
+        other.category.name == name and other.category != rule.category
+      })
+  }
 }
 
 // The first row from `start` on that matches a chain.

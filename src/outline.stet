@@ -1,6 +1,8 @@
 // The part of an error that rules may see. Everything else in the package works from an outline,
 // which has no private fields and nothing from beneath an opaque error.
 
+part proofs/outline
+
 import ./errors { Error }
 
 // What can be seen of one error, apart from its causes.
@@ -49,11 +51,33 @@ pub data Chain { faces: List<Face>, path: List<Int> }
 
 // Returns the chain that ends at the last of these lines.
 pub fn last_chain(lines: [Line]) -> Chain {
+  spec outline = as_entries(lines)
+
+  proved require is_outline(outline)
+  claim identical(result.faces, chain_down_to(outline))
+  claim result.path == path_down_to(outline)
+
   // Going backward, the lines between an error and its wrapper include each of its earlier
   // siblings.
   last = lines[lines.size - 1]
   var faces: List<Face> = [last.face], path = List<Int>(), depth = last.depth, position = 0
-  for line in reverse lines[..lines.size - 1] {
+  proof sizes_follow_depth(outline)
+  for at, line in reverse lines[..lines.size - 1] {
+    invariant 0 <= position <= lines.size - 1 - at
+    invariant depth <= if at == 0 { 0 } else { lines[at - 1].depth + 1 }
+    invariant depth <= chain_down_to(outline[..at]).size
+    invariant identical(
+      chain_down_to(outline[..at])[..depth] + faces.reversed(),
+      chain_down_to(outline),
+    )
+    invariant path_after(path_down_to(outline[..at]), depth, position) + path.reversed()
+      == path_down_to(outline)
+
+    proof sizes_follow_depth(outline[..at + 1])
+    if at > 0 {
+      proof sizes_follow_depth(outline[..at])
+    }
+
     if line.depth == depth {
       position += 1
     } else if line.depth < depth {
@@ -96,6 +120,48 @@ pub spec fn chain_down_to(outline: [Entry]) -> [Face] {
   last = outline.last() else return []
   previous = chain_down_to(outline[..outline.size - 1])
   previous[..max(0, min(last.depth, previous.size))] + [last.face]
+}
+
+// The path from the top error down to the last entry of an outline.
+pub spec fn path_down_to(outline: [Entry]) -> [Int] {
+  last = outline.last() else return []
+  path_after(path_down_to(outline[..outline.size - 1]), last.depth, 0)
+}
+
+// The path of the next error at this depth, after skipping some of its siblings.
+spec fn path_after(previous: [Int], depth: Int, skipped: Int) -> [Int] {
+  if depth <= 0 { return [] }
+  if depth > previous.size { return previous + [skipped] }
+  previous[..depth - 1] + [previous[depth - 1] + 1 + skipped]
+}
+
+// An outline starts at the top, and goes down by at most one level at a time.
+pub spec fn is_outline(outline: [Entry]) -> Bool {
+  outline.size > 0
+    and outline[0].depth == 0
+    and every at in 1..outline.size { 0 <= outline[at].depth <= outline[at - 1].depth + 1 }
+}
+
+// A chain that goes down as far as rules can see.
+pub spec data Branch { faces: [Face], path: [Int] }
+
+// The branches through an error, in order. It's at this path, beneath the chain `above`.
+pub spec fn branches(above: [Face], path: [Int], error: Error) -> [Branch] {
+  faces = above + [face_of(error)]
+  if is_branch_end(error) { return [Branch { faces, path }] }
+  branches_of_causes(faces, path, error.causes, error.causes.size)
+}
+
+// The branches through the first few causes of the error that's at this path.
+pub spec fn branches_of_causes(
+  above: [Face],
+  path: [Int],
+  causes: [Error],
+  count: Int,
+) -> [Branch] {
+  if not 0 < count <= causes.size { return [] }
+  branches_of_causes(above, path, causes, count - 1)
+    + branches(above, path + [count - 1], causes[count - 1])
 }
 
 spec fn entries_left(pending: [Visit]) -> [Entry] {

@@ -4,7 +4,8 @@ part proofs/laws, proofs/tables
 
 import ./errors { Error }
 import ./outline {
-  Entry, Face, Line, as_entries, chain_down_to, entries, face_of, is_branch_end, last_chain,
+  Branch, Entry, Face, Line, as_entries, branches, branches_of_causes, chain_down_to, entries,
+  face_of, is_branch_end, is_outline, last_chain, outline_branches, outline_has_the_branches,
   outline_of,
 }
 import ./patterns {
@@ -142,13 +143,16 @@ fn check_categories(rules: [Rule], otherwise: Category) {
 pub fn Table.classify(self, error: Error) -> Verdict {
   claim @is_verdict_on(@branch_rows([], error), result)
 
-  proof outline_has_the_branches(self, [], [], error)
+  proof outline_has_the_branches(error)
+  proof outline_rows_follow_branches(self, entries(error, 0))
+  proof rows_follow_branches(self, [], [], error)
   @classify_outline(outline_of(error))
 }
 
 fn Table.classify_outline(self, lines: [Line]) -> Verdict {
   spec outline = as_entries(lines)
 
+  proved require is_outline(outline)
   claim @is_verdict_on(@outline_rows(outline), result)
 
   picks = @pick_rows(lines)
@@ -173,6 +177,8 @@ fn Table.classify_outline(self, lines: [Line]) -> Verdict {
 
 // Describes the branch that ends at the last of these lines, which picked this row.
 fn Table.verdict_for(self, row_index: Size, lines: [Line], can_retry: Bool) -> Verdict {
+  proved require is_outline(as_entries(lines))
+
   row = @rows[row_index]
   chain = last_chain(lines)
   depths = matched_depths(row.pattern, chain.faces)

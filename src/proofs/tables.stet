@@ -1,4 +1,4 @@
-// Shows that a pass over an outline finds the same branches as a walk down the error's tree.
+// Shows that a pass over an outline picks the same rows as a walk down the error's tree.
 
 part of tables
 
@@ -11,47 +11,36 @@ spec fn Table.outline_rows(self, outline: [Entry]) -> [Int] {
   if last.ends_branch { earlier + [@first_match(chain_down_to(outline), 0)] } else { earlier }
 }
 
-// Whether the next entry of an outline can be a cause at the end of this chain.
-spec fn is_within(outline: [Entry], chain: [Face]) -> Bool {
-  chain.size <= chain_down_to(outline).size
-    and identical(chain_down_to(outline)[..chain.size], chain)
+spec fn Table.rows_for(self, found: [Branch]) -> [Int] {
+  found.map(branch => @first_match(branch.faces, 0))
 }
 
-proof fn outline_has_the_branches(table: Table, before: [Entry], above: [Face], error: Error) {
-  require is_within(before, above)
+proof fn outline_rows_follow_branches(table: Table, outline: [Entry]) {
+  decreases outline.size
 
-  spec after = before + entries(error, above.size)
+  claim table.outline_rows(outline) == table.rows_for(outline_branches(outline))
 
-  claim table.outline_rows(after) == table.outline_rows(before) + table.branch_rows(above, error)
-  claim is_within(after, above)
-
-  chain = above + [face_of(error)]
-  opened =
-    before + [Entry { face: face_of(error), depth: above.size, ends_branch: is_branch_end(error) }]
-  if not is_branch_end(error) {
-    outline_has_each_cause(table, opened, chain, error.causes, error.causes.size)
+  if outline.size > 0 {
+    outline_rows_follow_branches(table, outline[..outline.size - 1])
   }
 }
 
-proof fn outline_has_each_cause(
-  table: Table,
-  before: [Entry],
-  above: [Face],
-  causes: [Error],
-  count: Int,
-) {
-  require is_within(before, above), 0 <= count <= causes.size
+proof fn rows_follow_branches(table: Table, above: [Face], path: [Int], error: Error) {
+  claim table.branch_rows(above, error) == table.rows_for(branches(above, path, error))
 
-  spec after = before + causes[..count].flat_map(cause => entries(cause, above.size))
+  if not is_branch_end(error) {
+    rows_follow_causes(table, above + [face_of(error)], path, error.causes, error.causes.size)
+  }
+}
 
-  claim table.outline_rows(after)
-    == table.outline_rows(before)
-      + causes[..count].flat_map(cause => table.branch_rows(above, cause))
-  claim is_within(after, above)
+proof fn rows_follow_causes(table: Table, above: [Face], path: [Int], causes: [Error], count: Int) {
+  require 0 <= count <= causes.size
+
+  claim causes[..count].flat_map(cause => table.branch_rows(above, cause))
+    == table.rows_for(branches_of_causes(above, path, causes, count))
 
   if count > 0 {
-    earlier = before + causes[..count - 1].flat_map(cause => entries(cause, above.size))
-    outline_has_each_cause(table, before, above, causes, count - 1)
-    outline_has_the_branches(table, earlier, above, causes[count - 1])
+    rows_follow_causes(table, above, path, causes, count - 1)
+    rows_follow_branches(table, above, path + [count - 1], causes[count - 1])
   }
 }

@@ -1,0 +1,94 @@
+// Shows that a pass over an outline finds the same branches as a walk down the error's tree.
+
+part of outline
+
+// The branches that end in this part of an outline.
+pub spec fn outline_branches(outline: [Entry]) -> [Branch] {
+  last = outline.last() else return []
+  earlier = outline_branches(outline[..outline.size - 1])
+  if last.ends_branch { earlier + [last_branch(outline)] } else { earlier }
+}
+
+pub spec fn last_branch(outline: [Entry]) -> Branch {
+  Branch { faces: chain_down_to(outline), path: path_down_to(outline) }
+}
+
+pub proof fn sizes_follow_depth(outline: [Entry]) {
+  require is_outline(outline)
+  decreases outline.size
+
+  spec depth = outline[outline.size - 1].depth
+
+  claim chain_down_to(outline).size == depth + 1 and path_down_to(outline).size == depth
+
+  if outline.size > 1 { sizes_follow_depth(outline[..outline.size - 1]) }
+}
+
+pub proof fn outline_has_the_branches(top: Error) {
+  claim is_outline(entries(top, 0))
+  claim identical(outline_branches(entries(top, 0)), branches([], [], top))
+
+  error_adds_its_branches([], [], [], top)
+}
+
+// Whether an outline ends at or beneath the error that has this chain and this path.
+spec fn is_within(outline: [Entry], chain: [Face], path: [Int]) -> Bool {
+  is_outline(outline)
+    and chain.size == path.size + 1
+    and chain.size <= chain_down_to(outline).size
+    and identical(chain_down_to(outline)[..chain.size], chain)
+    and path.is_prefix_of(path_down_to(outline))
+}
+
+proof fn error_adds_its_branches(before: [Entry], above: [Face], path: [Int], error: Error) {
+  require above.size == path.size
+  require if above.size == 0 {
+    before.size == 0
+  } else {
+    is_within(before, above, path[..path.size - 1])
+  }
+
+  require path_after(path_down_to(before), above.size, 0) == path
+
+  spec after = before + entries(error, above.size)
+
+  claim identical(outline_branches(after), outline_branches(before) + branches(above, path, error))
+  claim is_within(after, above + [face_of(error)], path)
+
+  chain = above + [face_of(error)]
+  opened =
+    before + [Entry { face: face_of(error), depth: above.size, ends_branch: is_branch_end(error) }]
+  if before.size > 0 { sizes_follow_depth(before) }
+  prove is_outline(opened)
+  prove path_down_to(opened) == path
+  prove identical(chain_down_to(opened), chain)
+  if not is_branch_end(error) {
+    causes_add_their_branches(opened, chain, path, error.causes, error.causes.size)
+  }
+}
+
+proof fn causes_add_their_branches(
+  before: [Entry],
+  above: [Face],
+  path: [Int],
+  causes: [Error],
+  count: Int,
+) {
+  require is_within(before, above, path), path_down_to(before) == path, 0 <= count <= causes.size
+
+  spec after = before + causes[..count].flat_map(cause => entries(cause, above.size))
+
+  claim identical(
+    outline_branches(after),
+    outline_branches(before) + branches_of_causes(above, path, causes, count),
+  )
+  claim is_within(after, above, path)
+  claim path_after(path_down_to(after), above.size, 0) == path + [count]
+
+  if count > 0 {
+    earlier = before + causes[..count - 1].flat_map(cause => entries(cause, above.size))
+    causes_add_their_branches(before, above, path, causes, count - 1)
+    error_adds_its_branches(earlier, above, path + [count - 1], causes[count - 1])
+    prove identical(after, earlier + entries(causes[count - 1], above.size))
+  }
+}

@@ -79,13 +79,24 @@ pub fn Error.private_field(self, name: Str) -> Str? {
 // through opaque errors, since it's for the program's own use.
 pub fn Error.cause_at(self, path: [Int]) -> read Error? {
   from self
+  claim identical(result, error_at(self, path))
 
   var error: read Error = self
-  for position in path { error = try error.causes.get(position) }
+  for at, position in path {
+    invariant identical(error_at(error, path[at..]), error_at(self, path))
+
+    error = try error.causes.get(position)
+  }
+
   error
 }
 
 // The claims are written in terms of these definitions, which are never compiled.
+
+pub spec fn error_at(top: Error, path: [Int]) -> Error? {
+  position = path.first() else return top
+  if 0 <= position < top.causes.size { error_at(top.causes[position], path[1..]) } else { none }
+}
 
 spec fn differ_only_in_field(a: Error, b: Error, name: Text) -> Bool {
   a.kind == b.kind

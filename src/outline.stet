@@ -3,7 +3,7 @@
 
 part proofs/outline
 
-import ./errors { Error }
+import ./errors { Error, error_at }
 
 // What can be seen of one error, apart from its causes.
 pub data Face { kind: Text, code: Text?, public_fields: Map<Text, Text> }
@@ -162,6 +162,14 @@ pub spec fn branches_of_causes(
   if not 0 < count <= causes.size { return [] }
   branches_of_causes(above, path, causes, count - 1)
     + branches(above, path + [count - 1], causes[count - 1])
+}
+
+// Whether a path leads to an error that isn't beneath an opaque one.
+pub spec fn is_visible(top: Error, path: [Int]) -> Bool {
+  position = path.first() else return true
+  not top.is_opaque
+    and 0 <= position < top.causes.size
+    and is_visible(top.causes[position], path[1..])
 }
 
 spec fn entries_left(pending: [Visit]) -> [Entry] {

@@ -48,11 +48,18 @@ pub fn matches_by_line(pattern: [Step], lines: [Line]) -> List<Bool> {
 // Returns the depths of the errors that a pattern matches in a chain, which are the outermost ones
 // that fit. An empty pattern matches the chain's last error. The pattern has to match.
 pub fn matched_depths(pattern: [Step], chain: [Face]) -> List<Size> {
+  proved require chain.size > 0 and appears_in(pattern, chain)
+  claim result == depths_of_match(pattern, chain)
+
   if pattern.is_empty() { return [chain.size - 1] }
 
+  proof earliest_matches_suffice(pattern, chain, pattern.size)
   var depths = List<Size>()
   for depth, face in chain {
+    invariant depths == depths_found(pattern, chain[..depth]) and depths.size < pattern.size
+
     if pattern[depths.size].matches(face) { depths.push(depth) }
+    proof a_full_match_is_final(pattern, chain, depth + 1)
     if depths.size == pattern.size { return depths }
   }
 
@@ -125,6 +132,31 @@ pub spec fn steps_found(pattern: [Step], chain: [Face]) -> Int {
   if found < pattern.size and describes(pattern[found], face) { found + 1 } else { found }
 }
 
+// The depths of the errors that those steps take.
+spec fn depths_found(pattern: [Step], chain: [Face]) -> [Int] {
+  claim result.size == steps_found(pattern, chain)
+  claim every i, depth in result {
+    0 <= depth < chain.size and describes(pattern[i], chain[depth])
+  }
+
+  claim every i in 1..result.size { result[i - 1] < result[i] }
+
+  face = chain.last() else return []
+  found = depths_found(pattern, chain[..chain.size - 1])
+  if found.size < pattern.size and describes(pattern[found.size], face) {
+    found + [chain.size - 1]
+  } else {
+    found
+  }
+}
+
+// The depths of the errors that a rule's message and cause come from.
+pub spec fn depths_of_match(pattern: [Step], chain: [Face]) -> [Int] {
+  claim every depth in result { 0 <= depth < chain.size }
+
+  if pattern.size == 0 and chain.size > 0 { [chain.size - 1] } else { depths_found(pattern, chain) }
+}
+
 spec fn tracks(progress: [Size], pattern: [Step], chain: [Face]) -> Bool {
   progress.size == chain.size + 1
     and every n in 0..=chain.size { progress[n] == steps_found(pattern, chain[..n]) }
@@ -139,6 +171,19 @@ pub proof fn earliest_matches_suffice(pattern: [Step], chain: [Face], count: Int
   if chain.size > 0 and count > 0 {
     earliest_matches_suffice(pattern, chain[..chain.size - 1], count)
     earliest_matches_suffice(pattern, chain[..chain.size - 1], count - 1)
+  }
+}
+
+proof fn a_full_match_is_final(pattern: [Step], chain: [Face], count: Int) {
+  require 0 <= count <= chain.size
+  decreases chain.size
+
+  claim if steps_found(pattern, chain[..count]) == pattern.size {
+    depths_found(pattern, chain) == depths_found(pattern, chain[..count])
+  }
+
+  if count < chain.size {
+    a_full_match_is_final(pattern, chain[..chain.size - 1], count)
   }
 }
 

@@ -4,13 +4,14 @@ part proofs/laws, proofs/tables
 
 import ./errors { Error }
 import ./outline {
-  Branch, Entry, Face, Line, as_entries, branches, branches_of_causes, chain_down_to, entries,
-  face_of, is_branch_end, is_outline, last_chain, outline_branches, outline_has_the_branches,
-  outline_of,
+  Branch, Entry, Face, Line, a_path_leads_along_its_branch, branches_are_real, is_branch_of,
+  is_visible, as_entries, branches, branches_of_causes, chain_down_to, entries, face_of,
+  is_branch_end, is_outline, last_branch, last_chain, sizes_follow_depth, outline_branches,
+  outline_has_the_branches, outline_of,
 }
 import ./patterns {
-  Step, appears_in, covers, describes, earliest_matches_suffice, hides, matched_depths,
-  matches_by_line, steps_found,
+  Step, appears_in, covers, depths_of_match, describes, earliest_matches_suffice, hides,
+  matched_depths, matches_by_line, steps_found,
 }
 import ./templates { Template, is_well_formed, tokens_in }
 
@@ -142,6 +143,8 @@ fn check_categories(rules: [Rule], otherwise: Category) {
 // The most severe branch gives the category, but any branch can forbid a retry.
 pub fn Table.classify(self, error: Error) -> Verdict {
   claim @is_verdict_on(@branch_rows([], error), result)
+  claim @winning_branch(branches([], [], error), result) is some(branch)
+    and @reports_on(branch, result)
 
   proof outline_has_the_branches(error)
   proof outline_rows_follow_branches(self, entries(error, 0))
@@ -154,6 +157,8 @@ fn Table.classify_outline(self, lines: [Line]) -> Verdict {
 
   proved require is_outline(outline)
   claim @is_verdict_on(@outline_rows(outline), result)
+  claim @winning_branch(outline_branches(outline), result) is some(branch)
+    and @reports_on(branch, result)
 
   picks = @pick_rows(lines)
   var worst: Size? = none, can_retry = true
@@ -165,6 +170,14 @@ fn Table.classify_outline(self, lines: [Line]) -> Verdict {
       @outline_rows(outline[..at]).size == 0
     }
 
+    invariant if worst is some(end) {
+      identical(
+        @first_branch_for(outline_branches(outline[..at]), picks[end]),
+        last_branch(outline[..end + 1]),
+      )
+    }
+
+    proof outline_rows_follow_branches(self, outline[..at])
     if not line.ends_branch { continue }
     can_retry = can_retry and @rows[picks[at]].can_retry
     if worst is some(end) and not @outranks(picks[at], picks[end]) { continue }
@@ -177,8 +190,14 @@ fn Table.classify_outline(self, lines: [Line]) -> Verdict {
 
 // Describes the branch that ends at the last of these lines, which picked this row.
 fn Table.verdict_for(self, row_index: Size, lines: [Line], can_retry: Bool) -> Verdict {
-  proved require is_outline(as_entries(lines))
+  spec outline = as_entries(lines)
 
+  proved require is_outline(outline) and row_index == @first_match(chain_down_to(outline), 0)
+  claim @winning_row(result) == row_index and @reports_on(last_branch(outline), result)
+  claim result.category == @rows[row_index].category and result.can_retry == can_retry
+  claim result.rule_index != @rows.size - 1
+
+  proof sizes_follow_depth(outline)
   row = @rows[row_index]
   chain = last_chain(lines)
   depths = matched_depths(row.pattern, chain.faces)
@@ -278,6 +297,7 @@ spec fn is_ambiguous(rules: [Rule], otherwise: Category, name: Text) -> Bool {
 spec fn Table.first_match(self, chain: [Face], start: Int) -> Int {
   decreases max(0, @rows.size - start)
   claim 0 <= result < @rows.size
+  claim appears_in(@rows[result].pattern, chain)
 
   if start < 0 or start >= @rows.size - 1 { return @rows.size - 1 }
   if appears_in(@rows[start].pattern, chain) { start } else { @first_match(chain, start + 1) }
@@ -292,11 +312,37 @@ spec fn Table.branch_rows(self, above: [Face], error: Error) -> [Int] {
 
 // Whether a verdict is the right one for branches that have these rows.
 spec fn Table.is_verdict_on(self, picked: [Int], verdict: Verdict) -> Bool {
-  winner = verdict.rule_index else @rows.size - 1
+  winner = @winning_row(verdict)
   if verdict.rule_index is not none and winner == @rows.size - 1 { return false }
   @is_worst(winner, picked)
     and verdict.category == @rows[winner].category
     and verdict.can_retry == every row in picked { @rows[row].can_retry }
+}
+
+spec fn Table.winning_row(self, verdict: Verdict) -> Int { verdict.rule_index else @rows.size - 1 }
+
+// The first of these branches to get the rule that gave the verdict's category.
+spec fn Table.winning_branch(self, found: [Branch], verdict: Verdict) -> Branch? {
+  @first_branch_for(found, @winning_row(verdict))
+}
+
+spec fn Table.first_branch_for(self, found: [Branch], row: Int) -> Branch? {
+  found[try @rows_for(found).find(row)]
+}
+
+spec fn Table.rows_for(self, found: [Branch]) -> [Int] {
+  found.map(branch => @first_match(branch.faces, 0))
+}
+
+// Whether a verdict's cause comes from the errors that this branch's rule matches.
+spec fn Table.reports_on(self, branch: Branch, verdict: Verdict) -> Bool {
+  row = @rows[@first_match(branch.faces, 0)]
+  depths = depths_of_match(row.pattern, branch.faces)
+  depth = depths.last() else return false
+  verdict.cause.kind == branch.faces[depth].kind
+    and verdict.cause.code == branch.faces[depth].code
+    and depth <= branch.path.size
+    and verdict.cause.path == branch.path[..depth]
 }
 
 spec fn Table.is_worst(self, winner: Int, picked: [Int]) -> Bool {

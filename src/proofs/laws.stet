@@ -1,4 +1,4 @@
-// The package's laws, each of which compares two calls. This file is only here for its proofs.
+// The package's laws, each of which is about several calls. This file is only here for its proofs.
 
 part of tables
 
@@ -138,4 +138,32 @@ proof fn first_matches_agree(table: Table, a: [Face], b: [Face], start: Int) {
   earliest_matches_suffice(pattern, a, pattern.size)
   earliest_matches_suffice(pattern, b, pattern.size)
   if start + 1 < table.rows.size { first_matches_agree(table, a, b, start + 1) }
+}
+
+// A verdict's path leads to its cause, without going through an opaque error. That's an error which
+// the rule's last step describes, or the end of a branch if there are no steps.
+pub proof fn the_path_leads_to_the_cause(table: Table, error: Error) {
+  claim if table.classify(error) returns verdict {
+    error.cause_at(verdict.cause.path) is some(cause)
+      and cause.kind == verdict.cause.kind
+      and cause.code == verdict.cause.code
+      and is_visible(error, verdict.cause.path)
+      and if table.rows[table.winning_row(verdict)].pattern.last() is some(step) {
+        describes(step, face_of(cause))
+      } else {
+        is_branch_end(cause)
+      }
+  }
+
+  branches_are_real([], [], error)
+  prove every branch in branches([], [], error) { is_branch_of(error, branch.faces, branch.path) }
+  if table.classify(error) returns verdict
+      and table.winning_branch(branches([], [], error), verdict) is some(branch) {
+    pattern = table.rows[table.winning_row(verdict)].pattern
+    prove table.first_match(branch.faces, 0) == table.winning_row(verdict)
+    earliest_matches_suffice(pattern, branch.faces, pattern.size)
+    prove if pattern.last() is some(step) { describes(step, branch.faces[verdict.cause.path.size]) }
+    prove is_branch_of(error, branch.faces, branch.path)
+    a_path_leads_along_its_branch(error, branch.faces, branch.path, verdict.cause.path.size)
+  }
 }

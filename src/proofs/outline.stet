@@ -92,3 +92,70 @@ proof fn causes_add_their_branches(
     prove identical(after, earlier + entries(causes[count - 1], above.size))
   }
 }
+
+// Whether following the path passes just these errors, and stops at the end of a branch.
+pub spec fn is_branch_of(top: Error, faces: [Face], path: [Int]) -> Bool {
+  claim if result { faces.size == path.size + 1 }
+
+  if not identical(faces.first(), face_of(top)) { return false }
+  position = path.first() else return faces.size == 1 and is_branch_end(top)
+  not top.is_opaque
+    and 0 <= position < top.causes.size
+    and is_branch_of(top.causes[position], faces[1..], path[1..])
+}
+
+spec fn goes_through(branch: Branch, above: [Face], path: [Int], error: Error) -> Bool {
+  above.size <= branch.faces.size
+    and identical(branch.faces[..above.size], above)
+    and path.is_prefix_of(branch.path)
+    and is_branch_of(error, branch.faces[above.size..], branch.path[path.size..])
+}
+
+pub proof fn branches_are_real(above: [Face], path: [Int], error: Error) {
+  claim every branch in branches(above, path, error) { goes_through(branch, above, path, error) }
+
+  if not is_branch_end(error) {
+    faces = above + [face_of(error)]
+    causes_have_real_branches(faces, path, error.causes, error.causes.size)
+    prove every branch in branches(above, path, error) {
+      goes_through(branch, above, path, error)
+    } by {
+      prove goes_through_a_cause(branch, faces, path, error.causes)
+      prove identical(branch.faces[above.size..][1..], branch.faces[faces.size..])
+      prove branch.path[path.size..][1..] == branch.path[path.size + 1..]
+    }
+  }
+}
+
+spec fn goes_through_a_cause(branch: Branch, above: [Face], path: [Int], causes: [Error]) -> Bool {
+  position = branch.path.get(path.size) else return false
+  0 <= position < causes.size and goes_through(branch, above, path + [position], causes[position])
+}
+
+proof fn causes_have_real_branches(above: [Face], path: [Int], causes: [Error], count: Int) {
+  require 0 <= count <= causes.size
+
+  claim every branch in branches_of_causes(above, path, causes, count) {
+    goes_through_a_cause(branch, above, path, causes)
+  }
+
+  if count > 0 {
+    causes_have_real_branches(above, path, causes, count - 1)
+    branches_are_real(above, path + [count - 1], causes[count - 1])
+  }
+}
+
+pub proof fn a_path_leads_along_its_branch(top: Error, faces: [Face], path: [Int], depth: Int) {
+  require is_branch_of(top, faces, path), 0 <= depth <= path.size
+  decreases depth
+
+  claim is_visible(top, path[..depth])
+  claim error_at(top, path[..depth]) is some(found)
+    and identical(face_of(found), faces[depth])
+    and is_branch_end(found) == (depth == path.size)
+
+  if depth > 0 {
+    a_path_leads_along_its_branch(top.causes[path[0]], faces[1..], path[1..], depth - 1)
+    prove path[..depth][1..] == path[1..][..depth - 1]
+  }
+}

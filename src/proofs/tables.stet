@@ -11,10 +11,6 @@ spec fn Table.outline_rows(self, outline: [Entry]) -> [Int] {
   if last.ends_branch { earlier + [@first_match(chain_down_to(outline), 0)] } else { earlier }
 }
 
-spec fn Table.rows_for(self, found: [Branch]) -> [Int] {
-  found.map(branch => @first_match(branch.faces, 0))
-}
-
 proof fn outline_rows_follow_branches(table: Table, outline: [Entry]) {
   decreases outline.size
 

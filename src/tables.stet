@@ -13,7 +13,7 @@ import ./patterns {
   Step, appears_in, covers, depths_of_match, describes, earliest_matches_suffice, hides,
   matched_depths, matches_by_line, steps_found,
 }
-import ./templates { Template, is_well_formed, tokens_in }
+import ./templates { Template, can_fill, filled_in, is_well_formed, tokens_in }
 
 // A higher severity is worse. The message is plain text, and has to be safe to show to anyone.
 pub data Category { name: Text, severity: Int, message: Text }
@@ -334,15 +334,24 @@ spec fn Table.rows_for(self, found: [Branch]) -> [Int] {
   found.map(branch => @first_match(branch.faces, 0))
 }
 
-// Whether a verdict's cause comes from the errors that this branch's rule matches.
+// Whether a verdict's message and cause come from the errors that this branch's rule matches.
 spec fn Table.reports_on(self, branch: Branch, verdict: Verdict) -> Bool {
   row = @rows[@first_match(branch.faces, 0)]
   depths = depths_of_match(row.pattern, branch.faces)
   depth = depths.last() else return false
-  verdict.cause.kind == branch.faces[depth].kind
+  verdict.message == message_of(row, depths.map(each => branch.faces[each]))
+    and verdict.cause.kind == branch.faces[depth].kind
     and verdict.cause.code == branch.faces[depth].code
     and depth <= branch.path.size
     and verdict.cause.path == branch.path[..depth]
+}
+
+spec fn message_of(row: Row, matched: [Face]) -> [u8] {
+  if row.template is some(template) and can_fill(template.tokens(), matched) {
+    filled_in(template.tokens(), matched)
+  } else {
+    row.category.message
+  }
 }
 
 spec fn Table.is_worst(self, winner: Int, picked: [Int]) -> Bool {

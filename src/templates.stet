@@ -41,8 +41,17 @@ const braces = ascii_set(`{}`)
 
 // Takes each field from the last of these errors that has it. Returns none if none of them does.
 pub fn Template.fill(self, faces: [Face]) -> Text? {
+  claim (result is not none) == can_fill(@tokens(), faces)
+  claim if result is some(message) { message == filled_in(@tokens(), faces) }
+
   var message = ""
-  for part in @parts {
+  for at, part in @parts {
+    spec done = @parts[..at].flat_map(each => each.tokens())
+
+    invariant can_fill(done, faces) and message == filled_in(done, faces)
+
+    prove @tokens() == done + part.tokens() + @parts[at + 1..].flat_map(each => each.tokens())
+    proof if part is :words(words) { words_need_no_fields(words, faces) }
     match part {
       :words(words) => message.add(words)
       :field(name) => {
@@ -99,6 +108,34 @@ spec fn Part.tokens(self) -> [Token] {
 }
 
 spec fn as_tokens(words: [u8]) -> [Token] { words.map(byte => Token.byte(byte)) }
+
+// A placeholder stands for the public field of the last of these errors that has it.
+spec fn value_of(token: Token, faces: [Face]) -> [u8]? {
+  match token {
+    :byte(byte) => [byte]
+    :placeholder(name) => {
+      if not is_utf8(name) { return none }
+      face = try faces.last_where(face => face.public_fields.has(name))
+      try face.public_fields.get(name)
+    }
+  }
+}
+
+pub spec fn can_fill(tokens: [Token], faces: [Face]) -> Bool {
+  every token in tokens { value_of(token, faces) is not none }
+}
+
+pub spec fn filled_in(tokens: [Token], faces: [Face]) -> [u8] {
+  tokens.flat_map(token => value_of(token, faces) else [])
+}
+
+proof fn words_need_no_fields(words: [u8], faces: [Face]) {
+  decreases words.size
+
+  claim can_fill(as_tokens(words), faces) and filled_in(as_tokens(words), faces) == words
+
+  if words.size > 0 { words_need_no_fields(words[..words.size - 1], faces) }
+}
 
 proof fn words_stand_for_themselves(message: [u8], count: Int) {
   require 0 <= count <= message.size, every i in 0..count { not is_brace(message[i]) }

@@ -2,6 +2,10 @@
 
 pub module
 
+// This runs while a program is already handling a failure, so it mustn't add one of its own.
+must not panic
+must terminate
+
 import ./src/errors
 import ./src/patterns
 import ./src/tables

@@ -23,6 +23,7 @@ pub fn outline_of(top: Error) -> List<Line> {
   var lines = List<Line>(), pending: List<Visit> = [Visit { error: top, depth: 0 }]
   while pending.pop() is some(visit) {
     invariant identical(as_entries(lines) + entries_left(pending), entries(top, 0))
+    invariant every waiting in pending { waiting.depth <= lines.size }
     decreases entries_left(pending).size
 
     Visit { error, depth } = visit
@@ -37,6 +38,7 @@ pub fn outline_of(top: Error) -> List<Line> {
         entries_left(pending),
         error.causes[at..].flat_map(each => entries(each, depth + 1)) + later,
       )
+      invariant every waiting in pending { waiting.depth <= lines.size }
 
       pending.push(Visit { error: cause, depth: depth + 1 })
     }

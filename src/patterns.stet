@@ -2,7 +2,7 @@
 // each step, in that order, with any number of others before, between and after them. There's no
 // way to ask for a direct cause, since a new wrapper would then change what matches.
 
-import ./outline { Face, Line, as_entries, chain_down_to }
+import ./outline { Face, Line, as_entries, chain_down_to, is_outline, sizes_follow_depth }
 
 // Describes one error. Kinds and codes are compared exactly.
 pub type Step = kind(Text) | code(Text) | kind_and_code(Text, Text)
@@ -20,6 +20,7 @@ fn Step.matches(self, face: Face) -> Bool {
 pub fn matches_by_line(pattern: [Step], lines: [Line]) -> List<Bool> {
   spec outline = as_entries(lines)
 
+  proved require is_outline(outline)
   claim result.size == lines.size
   claim every at in 0..lines.size {
     result[at] == appears_in(pattern, chain_down_to(outline[..at + 1]))
@@ -34,6 +35,7 @@ pub fn matches_by_line(pattern: [Step], lines: [Line]) -> List<Bool> {
       matches[done] == appears_in(pattern, chain_down_to(outline[..done + 1]))
     }
 
+    proof if at > 0 { sizes_follow_depth(outline[..at]) }
     progress.truncate(line.depth + 1)
     var matched = progress[line.depth]
     if matched < pattern.size and pattern[matched].matches(line.face) { matched += 1 }
@@ -63,7 +65,7 @@ pub fn matched_depths(pattern: [Step], chain: [Face]) -> List<Size> {
     if depths.size == pattern.size { return depths }
   }
 
-  panic("a rule is only picked for a chain that it matches")
+  never  // A rule is only picked for a chain that it matches.
 }
 
 // Returns true if `general` matches every chain that `specific` does.

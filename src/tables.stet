@@ -70,6 +70,9 @@ pub type Table { rows: List<Row> }
 // Each branch gets the first rule that matches it. One that matches none gets the category
 // `otherwise`, and can't be retried.
 pub fn Table.new(rules: [Rule], otherwise: Category) -> Table fails TableError {
+  claim never panics
+  claim terminates
+
   // Every valid table is accepted, and a refusal names a fault that's really there.
   claim succeeds == is_valid_table(rules, otherwise)
   claim if fails fault { has_fault(rules, otherwise, fault) }
@@ -142,6 +145,8 @@ fn check_categories(rules: [Rule], otherwise: Category) {
 
 // The most severe branch gives the category, but any branch can forbid a retry.
 pub fn Table.classify(self, error: Error) -> Verdict {
+  claim never panics
+  claim terminates
   claim @is_verdict_on(@branch_rows([], error), result)
   claim @winning_branch(branches([], [], error), result) is some(branch)
     and @reports_on(branch, result)
@@ -155,7 +160,7 @@ pub fn Table.classify(self, error: Error) -> Verdict {
 fn Table.classify_outline(self, lines: [Line]) -> Verdict {
   spec outline = as_entries(lines)
 
-  proved require is_outline(outline)
+  proved require is_outline(outline) and @outline_rows(outline).size > 0
   claim @is_verdict_on(@outline_rows(outline), result)
   claim @winning_branch(outline_branches(outline), result) is some(branch)
     and @reports_on(branch, result)
@@ -184,7 +189,7 @@ fn Table.classify_outline(self, lines: [Line]) -> Verdict {
     worst = at
   }
 
-  end = worst else panic("every error has a branch")
+  end = worst else never  // Every error has a branch.
   @verdict_for(picks[end], lines[..=end], can_retry)
 }
 
@@ -217,6 +222,7 @@ fn Table.verdict_for(self, row_index: Size, lines: [Line], can_retry: Bool) -> V
 fn Table.pick_rows(self, lines: [Line]) -> List<Size> {
   spec outline = as_entries(lines)
 
+  proved require is_outline(outline)
   claim result.size == lines.size
   claim every at, pick in result { pick == @first_match(chain_down_to(outline[..at + 1]), 0) }
 
@@ -233,6 +239,8 @@ fn Table.pick_rows(self, lines: [Line]) -> List<Size> {
 // Ties are broken by the rows alone, so the order of a bundle's causes can't change its category. A
 // row that forbids a retry comes first, since it's the one that explains the decision.
 fn Table.outranks(self, index: Size, other_index: Size) -> Bool {
+  proved require index < @rows.size and other_index < @rows.size
+
   row = @rows[index]
   other = @rows[other_index]
   if row.category.severity != other.category.severity {

@@ -17,7 +17,7 @@ spec fn look_alike(a: Error, b: Error) -> Bool {
 pub proof fn hidden_parts_change_nothing(table: Table, a: Error, b: Error) {
   require look_alike(a, b)
 
-  claim if table.classify(a) returns first and table.classify(b) returns second { first == second }
+  claim table.classify(a) == table.classify(b)
 
   outlines_agree(a, b, 0)
 }
@@ -48,10 +48,8 @@ spec fn keeps_one_cause(bundle: Error, position: Int, part: Error) -> Bool {
 pub proof fn siblings_excuse_nothing(table: Table, bundle: Error, position: Int, part: Error) {
   require keeps_one_cause(bundle, position, part)
 
-  claim if table.classify(bundle) returns together and table.classify(part) returns alone {
-    together.category.severity >= alone.category.severity
-      and (alone.can_retry or not together.can_retry)
-  }
+  claim table.classify(bundle).category.severity >= table.classify(part).category.severity
+  claim table.classify(part).can_retry or not table.classify(bundle).can_retry
 
   prove every row in table.branch_rows([], part) { table.branch_rows([], bundle).has(row) }
 }
@@ -80,11 +78,9 @@ spec fn Table.adds_wrappers(self, plain: Error, wrapped: Error) -> Bool {
 pub proof fn wrappers_change_nothing(table: Table, plain: Error, wrapped: Error) {
   require table.adds_wrappers(plain, wrapped)
 
-  claim if table.classify(plain) returns before and table.classify(wrapped) returns after {
-    before.category == after.category
-      and before.can_retry == after.can_retry
-      and before.rule_index == after.rule_index
-  }
+  claim table.classify(plain).category == table.classify(wrapped).category
+  claim table.classify(plain).can_retry == table.classify(wrapped).can_retry
+  claim table.classify(plain).rule_index == table.classify(wrapped).rule_index
 
   branch_rows_agree(table, [], plain, [], wrapped)
 }
@@ -143,23 +139,22 @@ proof fn first_matches_agree(table: Table, a: [Face], b: [Face], start: Int) {
 // A verdict's path leads to its cause, without going through an opaque error. That's an error which
 // the rule's last step describes, or the end of a branch if there are no steps.
 pub proof fn the_path_leads_to_the_cause(table: Table, error: Error) {
-  claim if table.classify(error) returns verdict {
-    error.cause_at(verdict.cause.path) is some(cause)
-      and cause.kind == verdict.cause.kind
-      and cause.code == verdict.cause.code
-      and is_visible(error, verdict.cause.path)
-      and if table.rows[table.winning_row(verdict)].pattern.last() is some(step) {
-        describes(step, face_of(cause))
-      } else {
-        is_branch_end(cause)
-      }
-  }
+  spec verdict = table.classify(error)
+  spec pattern = table.rows[table.winning_row(verdict)].pattern
+
+  claim is_visible(error, verdict.cause.path)
+  claim error.cause_at(verdict.cause.path) is some(cause)
+    and cause.kind == verdict.cause.kind
+    and cause.code == verdict.cause.code
+    and if pattern.last() is some(step) {
+      describes(step, face_of(cause))
+    } else {
+      is_branch_end(cause)
+    }
 
   branches_are_real([], [], error)
   prove every branch in branches([], [], error) { is_branch_of(error, branch.faces, branch.path) }
-  if table.classify(error) returns verdict
-      and table.winning_branch(branches([], [], error), verdict) is some(branch) {
-    pattern = table.rows[table.winning_row(verdict)].pattern
+  if table.winning_branch(branches([], [], error), verdict) is some(branch) {
     prove table.first_match(branch.faces, 0) == table.winning_row(verdict)
     earliest_matches_suffice(pattern, branch.faces, pattern.size)
     prove if pattern.last() is some(step) { describes(step, branch.faces[verdict.cause.path.size]) }

@@ -27,8 +27,19 @@ pub proof fn sizes_follow_depth(outline: [Entry]) {
 pub proof fn outline_has_the_branches(top: Error) {
   claim is_outline(entries(top, 0))
   claim identical(outline_branches(entries(top, 0)), branches([], [], top))
+  claim branches([], [], top).size > 0
 
   error_adds_its_branches([], [], [], top)
+  every_error_has_a_branch([], [], top)
+}
+
+proof fn every_error_has_a_branch(above: [Face], path: [Int], error: Error) {
+  claim branches(above, path, error).size > 0
+
+  if not is_branch_end(error) {
+    last = error.causes.size - 1
+    every_error_has_a_branch(above + [face_of(error)], path + [last], error.causes[last])
+  }
 }
 
 // Whether an outline ends at or beneath the error that has this chain and this path.

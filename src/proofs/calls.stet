@@ -1,0 +1,145 @@
+// The laws as a user meets them, starting from the calls that build an error or a table. This file
+// is only here for its proofs.
+
+part of tables
+
+// Errors that look alike get the same verdict. The next two laws say where a secret can go in
+// without being seen, and the third that no later call brings it out.
+pub proof fn a_private_value_is_hidden(error: Error, name: Text, value: Text, other: Text) {
+  claim look_alike(error.with_private(name, value), error.with_private(name, other))
+  claim error.public_fields.has(name) or look_alike(error.with_private(name, value), error)
+
+  looks_like_itself(error)
+}
+
+pub proof fn an_opaque_errors_causes_are_hidden(error: Error, cause: Error, causes: List<Error>) {
+  claim look_alike(error.as_opaque().caused_by(cause), error.as_opaque())
+  claim look_alike(error.as_opaque().caused_by_all(causes), error.as_opaque())
+  claim look_alike(error.caused_by(cause).as_opaque(), error.as_opaque())
+  claim look_alike(error.caused_by_all(causes).as_opaque(), error.as_opaque())
+}
+
+pub proof fn no_call_reveals_anything(
+  a: Error,
+  b: Error,
+  name: Text,
+  value: Text,
+  other: Error,
+  before: List<Error>,
+  after: List<Error>,
+) {
+  require look_alike(a, b)
+
+  claim look_alike(a.as_opaque(), b.as_opaque())
+  claim look_alike(a.with_public(name, value), b.with_public(name, value))
+  claim look_alike(a.with_private(name, value), b.with_private(name, value))
+  claim look_alike(a.caused_by(other), b.caused_by(other))
+  claim look_alike(a.caused_by_all(after), b.caused_by_all(after))
+  claim look_alike(other.caused_by(a), other.caused_by(b))
+  claim look_alike(
+    other.caused_by_all(before).caused_by_all([a]).caused_by_all(after),
+    other.caused_by_all(before).caused_by_all([b]).caused_by_all(after),
+  )
+
+  prove every error: Error { look_alike(error, error) } by { looks_like_itself(error) }
+}
+
+proof fn looks_like_itself(error: Error) {
+  claim look_alike(error, error)
+
+  prove every cause in error.causes { look_alike(cause, cause) } by { looks_like_itself(cause) }
+}
+
+// A bundle that no rule mentions can be retried exactly when each of its causes could be alone, and
+// has the category of one that's as severe as any. `alone` has the verdict on each cause.
+pub proof fn a_bundle_is_as_bad_as_its_worst_cause(
+  table: Table,
+  kind: Text,
+  causes: List<Error>,
+  alone: [Verdict],
+) {
+  require causes.size > 0, not table.mentions(Error(kind)), alone.size == causes.size
+  require every i, cause in causes {
+    table.classify(cause) returns _ and table.classify(cause) == alone[i]
+  }
+
+  spec bundle = Error(kind).caused_by_all(causes)
+  spec together = table.classify(bundle)
+
+  claim together.can_retry == every verdict in alone { verdict.can_retry }
+  claim every verdict in alone { verdict.category.severity <= together.category.severity }
+  claim alone.map(verdict => verdict.category).has(together.category)
+
+  prove every cause in causes {
+    table.branch_rows([face_of(bundle)], cause) == table.branch_rows([], cause)
+  } by {
+    adds_no_wrappers(table, cause)
+    branch_rows_agree(table, [], cause, [face_of(bundle)], cause)
+  }
+
+  rows = causes.map(cause => table.branch_rows([], cause))
+  prove every i in 0..causes.size { table.is_verdict_on(rows[i], alone[i]) }
+  prove every i in 0..causes.size {
+    every row in rows[i] { table.branch_rows([], bundle).has(row) }
+  }
+
+  prove every row in table.branch_rows([], bundle) {
+    any i in 0..causes.size { rows[i].has(row) }
+  }
+
+  verdicts_combine(table, rows, alone, table.branch_rows([], bundle), together)
+}
+
+proof fn verdicts_combine(
+  table: Table,
+  rows: [[Int]],
+  alone: [Verdict],
+  all_rows: [Int],
+  together: Verdict,
+) {
+  require rows.size == alone.size, table.is_verdict_on(all_rows, together)
+  require every i in 0..rows.size { table.is_verdict_on(rows[i], alone[i]) }
+  require every i in 0..rows.size {
+    every row in rows[i] { all_rows.has(row) }
+  }
+
+  require every row in all_rows {
+    any i in 0..rows.size { rows[i].has(row) }
+  }
+
+  claim together.can_retry == every verdict in alone { verdict.can_retry }
+  claim every verdict in alone { verdict.category.severity <= together.category.severity }
+  claim alone.map(verdict => verdict.category).has(together.category)
+
+  prove every i in 0..rows.size { all_rows.has(table.winning_row(alone[i])) }
+  prove every i in 0..rows.size {
+    if rows[i].has(table.winning_row(together)) { alone[i].category == together.category }
+  }
+
+  prove every i in 0..rows.size {
+    if together.can_retry { alone[i].can_retry }
+  }
+
+  prove every row in all_rows {
+    table.rows[row].can_retry or any i in 0..rows.size { not alone[i].can_retry }
+  }
+}
+
+proof fn adds_no_wrappers(table: Table, error: Error) {
+  claim table.adds_wrappers(error, error)
+
+  prove every cause in error.causes { table.adds_wrappers(cause, cause) } by {
+    adds_no_wrappers(table, cause)
+  }
+}
+
+// Nothing is retried unless each of its branches matches a rule that the user marked `can_retry`.
+pub proof fn every_retry_was_asked_for(rules: [Rule], otherwise: Category, error: Error) {
+  claim if Table.new(rules, otherwise) returns table and table.classify(error).can_retry {
+    every branch in branches([], [], error) {
+      any rule in rules { rule.can_retry and appears_in(rule.pattern, branch.faces) }
+    }
+  }
+
+  if Table.new(rules, otherwise) returns table { rows_follow_branches(table, [], [], error) }
+}

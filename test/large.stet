@@ -44,9 +44,16 @@ fn check_finds_full_disk(table: Table, name: Str, error: Error) {
   if error.cause_at(verdict.cause.path)?.kind != "full" { panic("{name} got the wrong cause") }
 }
 
+// A builder copies an error that its caller still uses, and that mustn't overflow the stack either.
+fn check_hides_a_copy(table: Table, error: Error) {
+  verdict = table.classify(Error("join").as_opaque().caused_by(error))
+  if verdict.category != unknown { panic("a rule saw through an opaque error") }
+}
+
 fn main() {
   table = hundred_rules()
   check_finds_full_disk(table, "a long chain", long_chain())
   check_finds_full_disk(table, "a wide bundle", wide_bundle())
   check_finds_full_disk(table, "errors joined one by one", joined_one_by_one())
+  check_hides_a_copy(table, long_chain())
 }

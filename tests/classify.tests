@@ -1,4 +1,4 @@
-import errortable { Cause, Error, Rule, Table }
+import errortable { Category, Cause, Error, Rule, Table }
 import ./storage { batch_of, busy, chain_of, invalid, outage, unknown }
 
 fn storage_table() -> Table {
@@ -97,4 +97,12 @@ test "without a rule, the cause is the last error that can be seen" {
   vendor = Error("vendor").as_opaque().caused_by(Error("secret"))
   cause = storage_table().classify(Error("job").caused_by(vendor)).cause
   expect cause == Cause { kind: "vendor", code: none, path: [0] }
+}
+
+test "severities can be as far apart as an Int allows" {
+  mildest = Category { ..busy, severity: Int.min_value() }
+  worst = Category { ..outage, severity: Int.max_value() }
+  table = Table([Rule { pattern: [:kind("a")], category: mildest }], otherwise: worst)
+  causes = [Error("a"), Error("b")]
+  expect table.classify(batch_of(each(causes.reversed(), copy causes[..]))).category == worst
 }

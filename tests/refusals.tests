@@ -34,3 +34,6 @@ test "one name can't stand for two categories" {
 
 expect "{TableError.unreachable_rule(3, 1)}"
   == "rules[3] has to come before rules[1], which matches all that it does"
+
+expect "{TableError.bad_message(2)}" == "the message of rules[2] has a stray brace or an empty name"
+expect "{TableError.conflicting_category("busy")}" == "two different categories are named busy"

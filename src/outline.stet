@@ -24,7 +24,7 @@ pub fn outline_of(top: Error) -> List<Line> {
   while pending.pop() is some(visit) {
     invariant identical(as_entries(lines) + entries_left(pending), entries(top, 0))
     invariant every waiting in pending { waiting.depth <= lines.size }
-    decreases entries_left(pending).size
+    decreases entries(top, 0).size - lines.size
 
     Visit { error, depth } = visit
     face = Face { kind: error.kind, code: error.code, public_fields: error.public_fields }

@@ -82,12 +82,7 @@ pub fn Error.cause_at(self, path: [Int]) -> read Error? {
   claim identical(result, error_at(self, path))
 
   var error: read Error = self
-  for at, position in path {
-    invariant identical(error_at(error, path[at..]), error_at(self, path))
-
-    error = try error.causes.get(position)
-  }
-
+  for position in path { error = try error.causes.get(position) }
   error
 }
 

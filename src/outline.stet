@@ -63,11 +63,8 @@ pub fn last_chain(lines: [Line]) -> Chain {
   // siblings.
   last = lines[lines.size - 1]
   var faces: List<Face> = [last.face], path = List<Int>(), depth = last.depth, position = 0
-  proof sizes_follow_depth(outline)
   for at, line in reverse lines[..lines.size - 1] {
-    invariant 0 <= position <= lines.size - 1 - at
     invariant depth <= if at == 0 { 0 } else { lines[at - 1].depth + 1 }
-    invariant depth <= chain_down_to(outline[..at]).size
     invariant identical(
       chain_down_to(outline[..at])[..depth] + faces.reversed(),
       chain_down_to(outline),
@@ -76,10 +73,6 @@ pub fn last_chain(lines: [Line]) -> Chain {
       == path_down_to(outline)
 
     proof sizes_follow_depth(outline[..at + 1])
-    if at > 0 {
-      proof sizes_follow_depth(outline[..at])
-    }
-
     if line.depth == depth {
       position += 1
     } else if line.depth < depth {

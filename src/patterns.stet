@@ -74,7 +74,6 @@ pub fn covers(general: [Step], specific: [Step]) -> Bool {
 
   var covered = 0
   for at, step in specific {
-    invariant 0 <= covered <= general.size
     invariant every count in 0..=general.size {
       hides(general[..count], specific[..at]) == (count <= covered)
     }

@@ -110,19 +110,6 @@ proof fn verdicts_combine(
   claim together.can_retry == every verdict in alone { verdict.can_retry }
   claim every verdict in alone { verdict.category.severity <= together.category.severity }
   claim alone.map(verdict => verdict.category).has(together.category)
-
-  prove every i in 0..rows.size { all_rows.has(table.winning_row(alone[i])) }
-  prove every i in 0..rows.size {
-    if rows[i].has(table.winning_row(together)) { alone[i].category == together.category }
-  }
-
-  prove every i in 0..rows.size {
-    if together.can_retry { alone[i].can_retry }
-  }
-
-  prove every row in all_rows {
-    table.rows[row].can_retry or any i in 0..rows.size { not alone[i].can_retry }
-  }
 }
 
 proof fn adds_no_wrappers(table: Table, error: Error) {

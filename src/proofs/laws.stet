@@ -153,12 +153,8 @@ pub proof fn the_path_leads_to_the_cause(table: Table, error: Error) {
     }
 
   branches_are_real([], [], error)
-  prove every branch in branches([], [], error) { is_branch_of(error, branch.faces, branch.path) }
   if table.winning_branch(branches([], [], error), verdict) is some(branch) {
-    prove table.first_match(branch.faces, 0) == table.winning_row(verdict)
     earliest_matches_suffice(pattern, branch.faces, pattern.size)
-    prove if pattern.last() is some(step) { describes(step, branch.faces[verdict.cause.path.size]) }
-    prove is_branch_of(error, branch.faces, branch.path)
     a_path_leads_along_its_branch(error, branch.faces, branch.path, verdict.cause.path.size)
   }
 }

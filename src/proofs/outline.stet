@@ -69,10 +69,9 @@ proof fn error_adds_its_branches(before: [Entry], above: [Face], path: [Int], er
   chain = above + [face_of(error)]
   opened =
     before + [Entry { face: face_of(error), depth: above.size, ends_branch: is_branch_end(error) }]
-  if before.size > 0 { sizes_follow_depth(before) }
-  prove is_outline(opened)
-  prove path_down_to(opened) == path
-  prove identical(chain_down_to(opened), chain)
+
+  // Once the error's own entry is added, the outline ends at that error.
+  prove identical(chain_down_to(opened), chain) and path_down_to(opened) == path
   if not is_branch_end(error) {
     causes_add_their_branches(opened, chain, path, error.causes, error.causes.size)
   }
@@ -128,13 +127,6 @@ pub proof fn branches_are_real(above: [Face], path: [Int], error: Error) {
   if not is_branch_end(error) {
     faces = above + [face_of(error)]
     causes_have_real_branches(faces, path, error.causes, error.causes.size)
-    prove every branch in branches(above, path, error) {
-      goes_through(branch, above, path, error)
-    } by {
-      prove goes_through_a_cause(branch, faces, path, error.causes)
-      prove identical(branch.faces[above.size..][1..], branch.faces[faces.size..])
-      prove branch.path[path.size..][1..] == branch.path[path.size + 1..]
-    }
   }
 }
 
@@ -167,6 +159,5 @@ pub proof fn a_path_leads_along_its_branch(top: Error, faces: [Face], path: [Int
 
   if depth > 0 {
     a_path_leads_along_its_branch(top.causes[path[0]], faces[1..], path[1..], depth - 1)
-    prove path[..depth][1..] == path[1..][..depth - 1]
   }
 }

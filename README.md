@@ -64,13 +64,35 @@ In a rule's `message`, `{name}` stands for a public field of one of the errors t
 | `rule_index` | That rule's position in your list, or none for `otherwise`. |
 
 ## What's proved
-These hold for every table and error, whenever `classify` returns:
-- Each branch gets the first rule that matches it, and the verdict has the category of the most severe of those rules.
-- A retry is allowed exactly when every branch's rule allows it, and never if a branch matches no rule. A bundle is never less severe, or easier to retry, than it would be with just one of its causes.
-- Private fields, and whatever is beneath an opaque error, have no effect on any part of a verdict, including its message.
+These hold for every error and every list of rules. src/proofs/laws.stet and src/proofs/calls.stet have the laws that relate several calls, and the other claims are on the functions themselves.
+
+**Building an error**
+- Each call sets just what it says, and leaves the rest of the error alone. So only `with_public` makes a field public, and only the one that it names, no call takes opacity away, and nothing moves up from a cause.
+
+**Building a table**
+- A table is accepted exactly when it has none of the three faults above, and a refusal names one that's really there. A rule counts as hidden just when one earlier rule matches every chain that it does.
+- The table has your rules in your order, each with its own pattern, category, decision and message.
+
+**A verdict**
+- Every error gets one. No call in the package panics, overflows the stack or loops forever.
+- Each branch gets the first rule that matches it, and the verdict has the category of the most severe of those rules, with ties broken as above.
+- A retry is allowed exactly when every branch's rule allows it, and never if a branch matches no rule.
+- A bundle is never less severe, or easier to retry, than it would be with just one of its causes. One that isn't opaque, and that no rule mentions, can be retried exactly when each of its causes could be alone.
+- The cause is the error on the winning branch that took the rule's last step, or the end of that branch if there are no steps. `cause_at` finds it by its path, which never passes through an opaque error.
+- The message is the winning rule's, filled from the public fields of the errors that it matched on that branch, innermost first. If the rule has none, or a field isn't there, it's the category's.
+- Private fields, and whatever is beneath an opaque error, have no effect on any part of a verdict, including its message. That stays true whatever calls come later, and however the error is wrapped or bundled.
 - Adding wrappers, at any depths, changes neither the category nor the decision, if they aren't opaque and no step of any rule matches them.
 
+## Where the proofs stop
+- They assume that memory doesn't run out, and that Stet's standard library meets its own claims.
+- They can't tell whether what you marked public is safe to show. That goes for your rules' and categories' messages too.
+- If a table has several faults, they don't say which one is reported.
+- `stet add` reports one loop that may not terminate, because it doesn't try a package's claims. That's the loop in `outline_of`, which is proved to end. To have your own build prove it, write `must terminate` in your program, or run `stet prove deps`.
+
+None of the rules above relies on a check at run time.
+
 ## What's only tested
-- The wording of a message, and which error is reported as the cause. Whole verdicts are compared with a slow, plain version on random errors and tables.
-- Which tables are accepted and which are refused.
-- That `classify` always returns. Its indexes are checked at run time, and it's run on errors that are a million deep and a million wide, which take about 5 seconds each with 100 rules.
+- Time and memory. Errors that are a million deep and a million wide are classified with 100 rules, which takes a few seconds each and about 500 MB.
+- The wording of a `TableError`, and the demo.
+
+The tests also check the proved rules a second way, in case a claim is wrong. Whole verdicts are compared with a slow, plain version on random errors and tables, and the calls that build an error are compared with a plain record.

@@ -17,6 +17,11 @@ test "a field that's set again takes the later value and marking" {
   expect shown.public_fields.get("user") == "cy" and shown.private_field("user") is none
 }
 
+test "making a field private leaves the other public fields in order" {
+  login = Error("login").with_public("user", "ann").with_public("step", "2").with_public("at", "9")
+  expect login.with_private("user", "ann").public_fields.keys() == ["step", "at"]
+}
+
 test "a path leads to a cause, or to none" {
   batch = Error("batch").caused_by_all([Error("a"), Error("b").caused_by(Error("c"))])
   expect batch.cause_at([])?.kind == "batch" and batch.cause_at([1, 0])?.kind == "c"

@@ -53,8 +53,10 @@ pub fn Error.with_public(take self, take name: Text, take value: Text) -> Error 
   claim result.public_fields.get(old name) == old value and not result.private_fields.has(old name)
   claim differ_only_in_field(result, old self, old name)
 
+  spec before = @public_fields.entry_list()
   _ = @private_fields.swap_remove(name)
   @public_fields[name] = value
+  proof others_stay_in_order(before, @public_fields.entry_list(), old name)
   self
 }
 
@@ -98,9 +100,42 @@ spec fn differ_only_in_field(a: Error, b: Error, name: Text) -> Bool {
     and a.code == b.code
     and a.is_opaque == b.is_opaque
     and identical(a.causes, b.causes)
+    and identical(other_public_fields(a, name), other_public_fields(b, name))
     and every other: Text {
       other == name
         or (a.public_fields.get(other) == b.public_fields.get(other)
           and a.private_fields.get(other) == b.private_fields.get(other))
     }
+}
+
+// A caller can loop over the public fields, so their order is part of the error.
+spec fn other_public_fields(error: Error, name: Text) -> [MapEntry<Text, Text>] {
+  error.public_fields.entry_list().filter(field => field.key != name)
+}
+
+// Setting a field, where it stands or at the end, moves none of the others.
+proof fn others_stay_in_order(
+  before: [MapEntry<Text, Text>],
+  after: [MapEntry<Text, Text>],
+  name: Text,
+) {
+  require before.size <= after.size
+  require every i, field in after {
+    if field.key == name {
+      i >= before.size or before[i].key == name
+    } else {
+      i < before.size and identical(field, before[i])
+    }
+  }
+
+  decreases after.size
+
+  claim identical(
+    after.filter(field => field.key != name),
+    before.filter(field => field.key != name),
+  )
+
+  if after.size > 0 {
+    others_stay_in_order(before[..min(before.size, after.size - 1)], after[..after.size - 1], name)
+  }
 }

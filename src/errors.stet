@@ -65,7 +65,8 @@ pub fn Error.with_private(take self, take name: Text, take value: Text) -> Error
   claim result.private_fields.get(old name) == old value and not result.public_fields.has(old name)
   claim differ_only_in_field(result, old self, old name)
 
-  _ = @public_fields.swap_remove(name)
+  // `retain` keeps the order, but visits every field, so it's only called if it has to be.
+  if @public_fields.has(name) { @public_fields.retain((other, _) => other != name) }
   @private_fields[name] = value
   self
 }

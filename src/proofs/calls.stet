@@ -50,20 +50,18 @@ proof fn looks_like_itself(error: Error) {
   prove every cause in error.causes { look_alike(cause, cause) } by { looks_like_itself(cause) }
 }
 
-// A bundle that no rule mentions can be retried exactly when each of its causes could be alone, and
-// has the category of one that's as severe as any. `alone` has the verdict on each cause.
-pub proof fn a_bundle_is_as_bad_as_its_worst_cause(
-  table: Table,
-  kind: Text,
-  causes: List<Error>,
-  alone: [Verdict],
-) {
-  require causes.size > 0, not table.mentions(Error(kind)), alone.size == causes.size
+// A bundle that isn't opaque, and that no rule mentions, can be retried exactly when each of its
+// causes could be alone, and has the category of one that's as severe as any. `alone` has the
+// verdict on each cause.
+pub proof fn a_bundle_is_as_bad_as_its_worst_cause(table: Table, bundle: Error, alone: [Verdict]) {
+  spec causes = bundle.causes
+
+  require causes.size > 0, not bundle.is_opaque, not table.mentions(bundle)
+  require alone.size == causes.size
   require every i, cause in causes {
     table.classify(cause) returns _ and table.classify(cause) == alone[i]
   }
 
-  spec bundle = Error(kind).caused_by_all(causes)
   spec together = table.classify(bundle)
 
   claim together.can_retry == every verdict in alone { verdict.can_retry }

@@ -48,9 +48,11 @@ A rule's `pattern` lists steps from the outside in: `:kind(k)`, `:code(c)` or `:
 
 Each branch gets the first rule that matches it, so put specific rules before general ones. A branch that matches none gets the `otherwise` category and can't be retried. A rule only allows a retry if it says `can_retry: true`.
 
-In a rule's `message`, `{name}` stands for a public field of one of the errors that the pattern matched, innermost first, and `{{` and `}}` stand for braces. If a field is missing or private, or the rule has no message, the category's message is used. Values are inserted as they are, so escape the message for wherever you show it.
+Take care with a rule that retries a wrapper, such as "retry any write". It decides for everything beneath the write, unless an earlier rule matches. And no earlier rule can match what an opaque error hides, so marking an error opaque can make a failure milder, or allow a retry that was forbidden.
 
-`Table(rules, otherwise)` fails with a `TableError` if a message is malformed, if an earlier rule leaves a later one nothing to match, or if two different categories have the same name.
+In a rule's `message`, `{name}` stands for a public field of one of the errors that the pattern matched, innermost first, and `{{` and `}}` stand for braces. If none of them has that public field, or the rule has no message, the category's message is used. A name is read exactly as it's written, spaces included, and a misspelled one isn't reported. Values are inserted as they are, so escape the message for wherever you show it.
+
+`Table(rules, otherwise)` fails with a `TableError` if a message is malformed, if an earlier rule leaves a later one nothing to match, or if two different categories have the same name. It compares every pair of rules, so build a table once and keep it.
 
 ## Verdicts
 `table.classify(error)` can't fail. Its time grows with the number of errors times the number of rules, and it has no limit on depth.
@@ -67,7 +69,7 @@ In a rule's `message`, `{name}` stands for a public field of one of the errors t
 These hold for every error and every list of rules. src/proofs/laws.stet and src/proofs/calls.stet have the laws that relate several calls, and the other claims are on the functions themselves.
 
 **Building an error**
-- Each call sets just what it says, and leaves the rest of the error alone. So only `with_public` makes a field public, and only the one that it names, no call takes opacity away, and nothing moves up from a cause.
+- Each call sets just what it says, and leaves the rest of the error alone, including the order of its other public fields. So only `with_public` makes a field public, and only the one that it names, no call takes opacity away, and nothing moves up from a cause.
 
 **Building a table**
 - A table is accepted exactly when it has none of the three faults above, and a refusal names one that's really there. A rule counts as hidden just when one earlier rule matches every chain that it does.
@@ -93,6 +95,10 @@ None of the rules above relies on a check at run time.
 
 ## What's only tested
 - Time and memory. Errors that are a million deep and a million wide are classified with 100 rules, which takes a few seconds each and about 500 MB.
+- The defaults: a rule forbids a retry and has no message, and an error has no code, unless you say otherwise.
+- That your code can't change an error except by the calls above, or print or encode its private fields by accident.
 - The wording of a `TableError`, and the demo.
+
+Two times grow with the square of a size, and were only measured by hand. Building a table takes about 0.5 s for 10,000 rules, and 16 s for 50,000. Making each of an error's public fields private takes about 0.6 s for 10,000 fields.
 
 The tests also check the proved rules a second way, in case a claim is wrong. Whole verdicts are compared with a slow, plain version on random errors and tables, and the calls that build an error are compared with a plain record.

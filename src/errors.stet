@@ -14,6 +14,8 @@ pub type Error {
   claim every name, _ in @private_fields { not @public_fields.has(name) }
 
 // Each call that builds an error claims all that it changes, and that it leaves the rest alone.
+
+// Makes an error that has no causes and no fields.
 pub fn Error.new(take kind: Text, take code: Text? = none) -> Error {
   claim result.kind == old kind and result.code == old code
   claim not result.is_opaque and result.causes.is_empty()

@@ -24,7 +24,7 @@ pub data Rule {
   category: Category,
   can_retry: Bool = false,
   // Here {name} stands for a public field of an error that the pattern matched, innermost first. If
-  // a field is missing or private, the category's message is used instead.
+  // none of them has it as a public field, the category's message is used instead.
   message: Text? = none,
 }
 

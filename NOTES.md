@@ -1,20 +1,18 @@
 # Notes
 
 ## Open questions about the spec
-- **May an opaque bundle be retried if it hides a branch that may not be?** "Every branch" and "never see through" disagree here. Opacity wins: an opaque error is one branch, and is retryable only if a rule that matches it, or the errors above it, says so. So with "never retry a commit" and then "retry a write", a write whose opaque cause hides a failed commit is retried. The alternative is to retry an opaque branch only by a rule that names the opaque error.
-- **Does an opaque wrapper count as "a wrapper that no rule mentions"?** No. It hides its causes, so it can change the category even if no rule names it.
-- **Can rules see the opaque error itself?** Yes: its kind, code and public fields, but none of its causes. Otherwise no rule could classify a boundary.
-- **Which rule does a branch get when several match?** The first in the table. So with "retry a write" and then "corruption is a bug", a write that bundles a timeout with corruption is retried, and isn't called a bug. The alternative is the most severe rule that matches, which would stop a specific rule from softening a general one.
-- **Which cause is responsible when a milder branch forbids the retry?** The most severe branch's, even if its rule allows one. The verdict doesn't say which branch forbade it. The alternative is a second cause in the verdict.
-- **Should a placeholder such as `{ file }` be refused?** It isn't, since a field can have any name. So a message with such a slip, or with undoubled braces as in `{"error": "busy"}`, is accepted, and the category's message is always shown in its place. The alternative is to allow only letters, digits and `_` in a placeholder.
+- **May the new fault break a caller that matches on every `TableError`?** The owner asks for a new fault, and also for old programs to work unchanged. In Stet a `match` has to cover every case, so one that lists the three older faults and has no `else` needs an arm for `:bad_retry` before it compiles again. The new fault wins. The alternative is a second kind of rule and a second constructor, just for tables with limits and waits.
 
 ## Rules that must always hold
 1. I'm told that I may try again only when every branch of the failure allows it.
-2. Nothing beneath an opaque error has any effect on the answer.
+2. Nothing beneath an opaque error has any effect on a verdict or a plan.
 3. A public message never holds a field that I didn't mark public.
 4. Adding a wrapper that isn't opaque and that no rule mentions, at any depth, never changes the category.
 5. A milder branch never hides a more severe one that's bundled with it.
 6. Every error gets an answer, however deep or wide it is, and one that no rule matches is never retried.
+7. A plan never tells me to retry when any branch forbids it or has reached its limit, nor sooner than any branch's wait.
+8. Limits and waits never change a verdict, so asking for a wait never makes anything retryable.
+9. Planning doesn't sleep, read a clock or add randomness. It can't fail, however large the numbers or the error.
 
 ## Other rules
 - Kinds, codes and field names are compared exactly, so case matters, and an empty code isn't a missing one.
@@ -24,3 +22,9 @@
 - A bundle with no causes is an ordinary error of its kind, and isn't retryable unless a rule says so.
 - A field that's set twice keeps the later value and the later marking.
 - A category's message is used as it's written, with no placeholders.
+- The owner has settled these: an opaque error is one branch, rules see the opaque error itself, and it doesn't count as an unmentioned wrapper. The first matching rule wins. A placeholder may have any name. It's the plan, and not the verdict, that says which branch forbade a retry.
+- A rule's wait is its first wait after one attempt, and doubles with each further one, up to its longest. A branch waits for the largest of that and what the errors on it ask for.
+- A plan is the first of these that applies: forbidden, out of attempts, out of time, retry. It names the most severe of the branches that are responsible.
+- A table is refused if a limit is below 1, a wait is negative, a longest wait is below the first, or a rule that forbids a retry gives any limit, or a wait above 0. Such a rule may give a wait of 0.
+- A wait that an error asks for is read back just as it was last set, even if it's negative. A negative one delays nothing.
+- If the time left is 0 or negative, a plan that would have been a retry is out of time.

@@ -39,7 +39,8 @@ demo/main.stet is a longer example, which `stet build demo/main.stet -o tmp/demo
 | `caused_by(error)`, `caused_by_all(errors)` | Adds causes. An error with one is a *wrapper*, and one with several is a *bundle*. |
 | `with_public(name, value)`, `with_private(name, value)` | Sets a field that messages may show, or one that they never do. |
 | `as_opaque()` | Hides the error's causes from the rules. Its own kind, code and public fields can still be seen. |
-| `cause_at(path)`, `private_field(name)` | Reads a cause or a private field, for your own log. |
+| `with_requested_wait(ms)` | Asks for a wait before any retry, as a server does by Retry-After. It replaces an earlier request. It isn't a field, so no message shows it. |
+| `cause_at(path)`, `private_field(name)`, `requested_wait_ms` | Reads a cause, a private field or the requested wait, for your own log. |
 
 A *branch* is a chain from the top error down to one that has no causes or is opaque.
 

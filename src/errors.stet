@@ -9,6 +9,7 @@ pub type Error {
   pub readonly causes: List<Error> = [],
   pub readonly public_fields: Map<Text, Text> = Map(),
   private_fields: Map<Text, Text> = Map(),
+  pub readonly requested_wait_ms: Int? = none,
 }
   // No field is both private and public.
   claim every name, _ in @private_fields { not @public_fields.has(name) }
@@ -20,6 +21,7 @@ pub fn Error.new(take kind: Text, take code: Text? = none) -> Error {
   claim result.kind == old kind and result.code == old code
   claim not result.is_opaque and result.causes.is_empty()
   claim result.public_fields.is_empty() and result.private_fields.is_empty()
+  claim result.requested_wait_ms is none
 
   Error { kind, code }
 }
@@ -47,6 +49,15 @@ pub fn Error.as_opaque(take self) -> Error {
   claim identical(result, Error { ..old self, is_opaque: true })
 
   @is_opaque = true
+  self
+}
+
+// Asks for a wait before any retry, as a server does by Retry-After. It replaces an earlier
+// request.
+pub fn Error.with_requested_wait(take self, ms: Int) -> Error {
+  claim identical(result, Error { ..old self, requested_wait_ms: ms })
+
+  @requested_wait_ms = ms
   self
 }
 
@@ -102,6 +113,7 @@ spec fn differ_only_in_field(a: Error, b: Error, name: Text) -> Bool {
   a.kind == b.kind
     and a.code == b.code
     and a.is_opaque == b.is_opaque
+    and a.requested_wait_ms == b.requested_wait_ms
     and identical(a.causes, b.causes)
     and identical(other_public_fields(a, name), other_public_fields(b, name))
     and every other: Text {

@@ -22,6 +22,14 @@ test "making a field private leaves the other public fields in order" {
   expect login.with_private("user", "ann").public_fields.keys() == ["step", "at"]
 }
 
+test "the later of two requested waits stands, even if it's shorter" {
+  expect Error("http").requested_wait_ms is none
+
+  later = each(50, 0, -5)
+  error = Error("http").with_requested_wait(2_000).with_requested_wait(later)
+  expect error.requested_wait_ms == later
+}
+
 test "a path leads to a cause, or to none" {
   batch = Error("batch").caused_by_all([Error("a"), Error("b").caused_by(Error("c"))])
   expect batch.cause_at([])?.kind == "batch" and batch.cause_at([1, 0])?.kind == "c"

@@ -34,6 +34,7 @@ check_caller 'error = error.with_public("file", "cat.png")'
 expect_refusal private-field 'error.kind = "timeout"'
 expect_refusal private-field 'error.code = none'
 expect_refusal private-field 'error.is_opaque = false'
+expect_refusal private-field 'error.requested_wait_ms = none'
 expect_refusal private-field 'error.causes.clear()'
 expect_refusal private-field 'error.public_fields["host"] = "db7"'
 expect_refusal private-field 'Console.print("{error.private_fields}")'

@@ -10,6 +10,7 @@ type Call =
   | add_cause
   | add_causes(Bool, Bool)
   | make_opaque
+  | request_wait(Int)
   | set_public(Name, Text)
   | set_private(Name, Text)
 
@@ -17,11 +18,15 @@ data Field { value: Text, is_public: Bool }
 
 // It has every field that the outer error could have, so that copying any of them is noticed.
 fn numbered_cause(number: Int) -> Error {
-  Error("cause {number}", "inner").with_public("file", "inner").with_private("host", "inner")
+  Error("cause {number}", "inner")
+    .with_public("file", "inner")
+    .with_private("host", "inner")
+    .with_requested_wait(7)
 }
 
 test "an error holds just what its calls gave it, in any order" (code: Text?, calls: List<Call>) {
   var error = Error("top", code), cause_count = 0, is_opaque = false, fields = Map<Name, Field>()
+  var requested_wait: Int? = none
   for call in calls {
     match call {
       :add_cause => {
@@ -37,6 +42,10 @@ test "an error holds just what its calls gave it, in any order" (code: Text?, ca
         error = error.as_opaque()
         is_opaque = true
       }
+      :request_wait(ms) => {
+        error = error.with_requested_wait(ms)
+        requested_wait = ms
+      }
       :set_public(name, value) => {
         error = error.with_public(name.name, value)
         fields[name] = Field { value, is_public: true }
@@ -48,6 +57,7 @@ test "an error holds just what its calls gave it, in any order" (code: Text?, ca
     }
 
     expect error.kind == "top" and error.code == code and error.is_opaque == is_opaque
+    expect error.requested_wait_ms == requested_wait
     expect error.causes.map(cause => cause.kind) == List.filled_by(cause_count, n => "cause {n}")
     expect error.public_fields.size == fields.count((_, field) => field.is_public)
     for name, field in fields {
@@ -86,6 +96,7 @@ test "no later call lets a rule or a message see beneath an opaque error" {
     opaque.caused_by(timeout).caused_by_all([]),
     opaque.caused_by(timeout).with_private("host", "db7"),
     opaque.caused_by(timeout).with_public("host", "db7"),
+    opaque.caused_by(timeout).with_requested_wait(300),
     Error("vendor").caused_by(timeout).as_opaque(),
   )
 

@@ -47,6 +47,12 @@ test "an opaque error's own public fields are shown, but not its causes'" {
   expect message_for(vendor.with_public("reason", "no")) == "Vendor said no."
 }
 
+test "no message shows a requested wait" {
+  rule = Rule { pattern: [], category: busy, message: `Wait {requested_wait_ms} ms.` }
+  error = Error("http").with_requested_wait(300)
+  expect Table([rule], otherwise: unknown).classify(error).message == busy.message
+}
+
 test "without a message or a rule, the category's message is used" {
   expect message_for(Error("timeout")) == busy.message
   expect message_for(Error("mystery")) == unknown.message

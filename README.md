@@ -53,7 +53,15 @@ Take care with a rule that retries a wrapper, such as "retry any write". It deci
 
 In a rule's `message`, `{name}` stands for a public field of one of the errors that the pattern matched, innermost first, and `{{` and `}}` stand for braces. If none of them has that public field, or the rule has no message, the category's message is used. A name is read exactly as it's written, spaces included, and a misspelled one isn't reported. Values are inserted as they are, so escape the message for wherever you show it.
 
-`Table(rules, otherwise)` fails with a `TableError` if a message is malformed, if an earlier rule leaves a later one nothing to match, or if two different categories have the same name. It compares every pair of rules, so build a table once and keep it.
+A rule that allows a retry may also give these. All times are whole milliseconds.
+
+| Field | What it holds | Default |
+|-|-|-|
+| `attempt_limit` | The most attempts, counting the first. It's at least 1. | No limit |
+| `first_wait_ms` | The wait after one attempt, which doubles with each further one. It can't be negative. | 0 |
+| `longest_wait_ms` | Where the doubling stops. It can't be below the first wait. | The first wait |
+
+`Table(rules, otherwise)` fails with a `TableError` if a message is malformed, if an earlier rule leaves a later one nothing to match, or if two different categories have the same name. The fourth fault, `:bad_retry`, is a limit or a wait that's outside those ranges, or a rule that forbids a retry and gives a limit, or a wait above 0. Building a table compares every pair of rules, so build a table once and keep it.
 
 ## Verdicts
 `table.classify(error)` can't fail. Its time grows with the number of errors times the number of rules, and it has no limit on depth.
@@ -73,8 +81,8 @@ These hold for every error and every list of rules. src/proofs/laws.stet and src
 - Each call sets just what it says, and leaves the rest of the error alone, including the order of its other public fields. So only `with_public` makes a field public, and only the one that it names, no call takes opacity away, and nothing moves up from a cause.
 
 **Building a table**
-- A table is accepted exactly when it has none of the three faults above, and a refusal names one that's really there. A rule counts as hidden just when one earlier rule matches every chain that it does.
-- The table has your rules in your order, each with its own pattern, category, decision and message.
+- A table is accepted exactly when it has none of the four faults above, and a refusal names one that's really there. A rule counts as hidden just when one earlier rule matches every chain that it does.
+- The table has your rules in your order, each with its own pattern, category, decision, message, limit and waits.
 
 **A verdict**
 - Every error gets one. No call in the package panics, overflows the stack or loops forever.

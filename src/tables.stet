@@ -13,6 +13,7 @@ import ./patterns {
   Step, appears_in, covers, depths_of_match, describes, earliest_matches_suffice, hides,
   matched_depths, matches_by_line, steps_found,
 }
+import ./schedules { Schedule }
 import ./templates { Template, can_fill, filled_in, is_well_formed, tokens_in }
 
 // A higher severity is worse. The message is plain text, and has to be safe to show to anyone.
@@ -26,6 +27,13 @@ pub data Rule {
   // Here {name} stands for a public field of an error that the pattern matched, innermost first. If
   // none of them has it as a public field, the category's message is used instead.
   message: Text? = none,
+  // The rest is only for plans, and only for a rule that allows a retry. The limit counts the first
+  // attempt.
+  attempt_limit: Int? = none,
+  // The wait after one attempt. It doubles with each further one, up to the longest.
+  first_wait_ms: Int = 0,
+  // If this is none, it's the same as the first.
+  longest_wait_ms: Int? = none,
 }
 
 // Each number is a position in the list of rules, counted from 0.
@@ -33,6 +41,7 @@ pub type TableError =
   | bad_message(rule_index: Size)
   | unreachable_rule(rule_index: Size, hidden_by: Size)
   | conflicting_category(name: Text)
+  | bad_retry(rule_index: Size)
 
 TableError is Shown {
   fn text(self) -> Text {
@@ -41,6 +50,8 @@ TableError is Shown {
       :unreachable_rule(index, earlier) =>
         "rules[{index}] has to come before rules[{earlier}], which matches all that it does"
       :conflicting_category(name) => "two different categories are named {name}"
+      :bad_retry(index) =>
+        "rules[{index}] has a limit or a wait that's out of range, or that needs can_retry"
     }
   }
 }
@@ -59,7 +70,13 @@ pub data Verdict {
   rule_index: Size?,
 }
 
-type Row { pattern: List<Step>, category: Category, can_retry: Bool, template: Template? }
+type Row {
+  pattern: List<Step>,
+  category: Category,
+  can_retry: Bool,
+  template: Template?,
+  schedule: Schedule,
+}
 
 // The last row is the fallback, which comes after the user's rules and matches every branch.
 pub type Table { rows: List<Row> }
@@ -96,11 +113,30 @@ pub fn Table.new(rules: [Rule], otherwise: Category) -> Table fails TableError {
       category: rule.category,
       can_retry: rule.can_retry,
       template,
+      schedule: rule.schedule() else fail TableError.bad_retry(index),
     })
   }
 
-  rows.push(Row { pattern: [], category: otherwise, can_retry: false, template: none })
+  rows.push(Row {
+    pattern: [],
+    category: otherwise,
+    can_retry: false,
+    template: none,
+    schedule: Schedule {},
+  })
+
   Table { rows }
+}
+
+// Returns none if the rule's limit or waits make no sense.
+fn Rule.schedule(self) -> Schedule? {
+  longest_wait_ms = @longest_wait_ms else @first_wait_ms
+  if @attempt_limit is some(limit) and limit < 1 { return none }
+  if not 0 <= @first_wait_ms <= longest_wait_ms { return none }
+
+  // Whoever wrote this probably expected a retry, and would never get one.
+  if not @can_retry and (@attempt_limit is not none or longest_wait_ms > 0) { return none }
+  Schedule { attempt_limit: @attempt_limit, first_wait_ms: @first_wait_ms, longest_wait_ms }
 }
 
 // A rule that can never be picked is a dangerous mistake. If "retry a timeout" came first, then
@@ -256,6 +292,9 @@ spec fn follows(row: Row, rule: Rule) -> Bool {
   row.pattern == rule.pattern
     and row.category == rule.category
     and row.can_retry == rule.can_retry
+    and row.schedule.attempt_limit == rule.attempt_limit
+    and row.schedule.first_wait_ms == rule.first_wait_ms
+    and row.schedule.longest_wait_ms == (rule.longest_wait_ms else rule.first_wait_ms)
     and if rule.message is some(message) {
       row.template is some(template) and template.tokens() == tokens_in(message)
     } else {
@@ -266,7 +305,7 @@ spec fn follows(row: Row, rule: Rule) -> Bool {
 spec fn is_valid_table(rules: [Rule], otherwise: Category) -> Bool {
   hides_no_rule(rules)
     and (every name: Text { not is_ambiguous(rules, otherwise, name) })
-    and every rule in rules { not has_bad_message(rule) }
+    and every rule in rules { not has_bad_message(rule) and not has_bad_retry(rule) }
 }
 
 spec fn has_fault(rules: [Rule], otherwise: Category, fault: TableError) -> Bool {
@@ -274,11 +313,21 @@ spec fn has_fault(rules: [Rule], otherwise: Category, fault: TableError) -> Bool
     :bad_message(index) => index < rules.size and has_bad_message(rules[index])
     :unreachable_rule(index, earlier) => is_hidden_by(rules, index, earlier)
     :conflicting_category(name) => is_ambiguous(rules, otherwise, name)
+    :bad_retry(index) => index < rules.size and has_bad_retry(rules[index])
   }
 }
 
 spec fn has_bad_message(rule: Rule) -> Bool {
   rule.message is some(message) and not is_well_formed(message)
+}
+
+spec fn has_bad_retry(rule: Rule) -> Bool {
+  first = rule.first_wait_ms
+  (rule.attempt_limit is some(limit) and (limit < 1 or not rule.can_retry))
+    or first < 0
+    or (first > 0 and not rule.can_retry)
+    or (rule.longest_wait_ms is some(longest)
+      and (longest < 0 or longest < first or (longest > 0 and not rule.can_retry)))
 }
 
 spec fn hides_no_rule(rules: [Rule]) -> Bool {

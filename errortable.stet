@@ -1,4 +1,5 @@
-// Maps nested and combined errors to one category, public message and decision on retrying.
+// Maps nested and combined errors to one category, public message and decision on retrying,
+// and plans the retry.
 
 pub module
 
@@ -17,4 +18,6 @@ pub type Rule = tables.Rule
 pub type Table = tables.Table
 pub type Verdict = tables.Verdict
 pub type Cause = tables.Cause
+pub type Plan = tables.Plan
+pub type Action = tables.Action
 pub type TableError = tables.TableError

@@ -1,6 +1,6 @@
 // A table of rules, which picks a rule for each branch of an error and combines the branches.
 
-part proofs/calls, proofs/laws, proofs/tables
+part plans, proofs/calls, proofs/laws, proofs/tables
 
 import ./errors { Error }
 import ./outline {

@@ -1,0 +1,102 @@
+import errortable { Action, Category, Cause, Error, Plan, Rule, Table }
+import ./storage { batch_of, chain_of }
+
+const rejected = Category { name: "rejected", severity: 1, message: "The request was rejected." }
+const busy = Category { name: "busy", severity: 2, message: "The service is busy." }
+const bug = Category { name: "bug", severity: 3, message: "Something went wrong." }
+
+const retried = Rule { pattern: [], category: busy, can_retry: true }
+
+const rules: List<Rule> = [
+  Rule { pattern: [:code("400")], category: rejected },
+  Rule { ..retried, pattern: [:code("429")], attempt_limit: 10, first_wait_ms: 1_000 },
+  Rule {
+    ..retried,
+    pattern: [:kind("write"), :kind("timeout")],
+    attempt_limit: 5,
+    first_wait_ms: 100,
+    longest_wait_ms: 500,
+  },
+  Rule { ..retried, pattern: [:code("503")], first_wait_ms: 200, longest_wait_ms: 30_000 },
+]
+
+const dns = Rule { ..retried, pattern: [:kind("dns")] }
+
+fn table_with(more: [Rule]) -> Table { Table(rules + more, otherwise: bug) }
+
+fn plan(error: Error, attempts: Int, time_left_ms: Int? = none) -> Plan {
+  table_with([]).plan(error, attempts, time_left_ms)
+}
+
+fn http(code: Str) -> Error { Error("http", code) }
+fn slow_write() -> Error { chain_of(["write", "timeout"]) }
+
+fn by_http(action: Action, rule_index: Size, code: Str, path: [Int]) -> Plan {
+  Plan { action, cause: Cause { kind: "http", code, path }, rule_index }
+}
+
+fn by_timeout(action: Action, path: [Int]) -> Plan {
+  Plan { action, cause: Cause { kind: "timeout", code: none, path }, rule_index: 2 }
+}
+
+test "the wait doubles up to the longest, until the limit is reached" {
+  for done, wait_ms in [100, 200, 400, 500] {
+    expect plan(slow_write(), done + 1) == by_timeout(:retry(wait_ms), [0])
+  }
+
+  expect plan(slow_write(), each(5, 6)) == by_timeout(:out_of_attempts, [0])
+  expect table_with([]).classify(slow_write()).can_retry
+}
+
+test "a number of attempts below 1 counts as 1" {
+  attempts = each(0, -1, Int.min_value())
+  expect plan(slow_write(), attempts) == by_timeout(:retry(100), [0])
+
+  table = table_with([Rule { ..dns, attempt_limit: 1 }])
+  expect table.plan(Error("dns"), attempts).action == :out_of_attempts
+}
+
+test "a plan names the mild branch that forbids a retry, where a verdict doesn't" {
+  refusal = each(http("400"), http("400").with_requested_wait(10))
+  batch = batch_of([http("503"), http("503"), refusal])
+  verdict = table_with([]).classify(batch)
+  expect verdict.category == busy and not verdict.can_retry
+  expect verdict.rule_index == 3 and verdict.cause.path == [0]
+  expect plan(batch, 1) == by_http(:forbidden, 0, "400", [2])
+}
+
+test "among the branches that forbid a retry, the most severe is named" {
+  batch = batch_of([http("503"), http("503"), http("400"), Error("corrupt")])
+  cause = Cause { kind: "corrupt", code: none, path: [3] }
+  expect plan(batch, 1) == Plan { action: :forbidden, cause, rule_index: none }
+}
+
+test "being forbidden comes before a limit, and a limit before the time left" {
+  batch = batch_of([http("503"), slow_write()])
+  expect plan(batch.caused_by(http("400")), 5, 0) == by_http(:forbidden, 0, "400", [2])
+  expect plan(batch, 5, 0) == by_timeout(:out_of_attempts, [1, 0])
+  expect plan(batch, 4, each(0, -1, 1_600)) == by_http(:out_of_time(1_600), 3, "503", [0])
+  expect plan(batch, 4, 1_601) == by_http(:retry(1_600), 3, "503", [0])
+}
+
+test "without a limit, the longest wait goes on for any number of attempts" {
+  expect plan(http("503"), 8).action == :retry(25_600)
+  expect plan(http("503"), each(9, 9_223_372_036_854_775_807)).action == :retry(30_000)
+}
+
+test "without a longest wait, the first one doesn't grow" {
+  expect plan(http("429"), 9).action == :retry(1_000)
+  expect plan(http("429"), 10).action == :out_of_attempts
+}
+
+test "a rule that only allows a retry has no limit and no wait" {
+  table = table_with([dns])
+  expect table.plan(Error("dns"), each(1, 1_000)).action == :retry(0)
+  expect table.plan(Error("dns"), 1, time_left_ms: 0).action == :out_of_time(0)
+}
+
+test "a limit of 1 stops the plan, but not the verdict" {
+  table = table_with([Rule { ..dns, attempt_limit: 1 }])
+  expect table.classify(Error("dns")).can_retry
+  expect table.plan(Error("dns"), 1).action == :out_of_attempts
+}

@@ -70,9 +70,25 @@ A rule that allows a retry may also give these. All times are whole milliseconds
 |-|-|
 | `category` | That of the branch with the highest severity. In a tie, a rule that forbids a retry wins, then the earlier rule, and then the earlier branch. |
 | `message` | That branch's message. This is the only field that's meant for the public. |
-| `can_retry` | Whether every branch allows a retry. A milder branch can forbid one, so don't write "try again" in a message. |
+| `can_retry` | Whether every branch allows a retry. A milder branch can forbid one, so don't write "try again" in a message. Limits and waits don't change it, so use a plan in a retry loop. |
 | `cause` | The `kind`, `code` and `path` of the error that matched the rule's last step, or of the end of the branch if there are no steps. |
 | `rule_index` | That rule's position in your list, or none for `otherwise`. |
+
+## Plans
+`table.plan(error, attempts, time_left_ms)` says whether to try again, and after how long. `attempts` includes the one that just failed, and counts as 1 if it's less. The time left is optional. Planning doesn't sleep, read a clock or add randomness, so add any jitter to the wait yourself. It can't fail, and takes about as long as a verdict.
+
+A branch's wait is the largest of its rule's wait and those that the errors on it ask for. A request counts even if the rule didn't match that error, and even if it exceeds the rule's longest wait. So a server can ask for a wait of years: give the time left if you can't wait that long. An opaque error's own request counts, but none beneath it does.
+
+The plan's `action` is the first of these that applies.
+
+| Action | When | The branch that's responsible |
+|-|-|-|
+| `:forbidden` | Some branch doesn't allow a retry. | One that forbids it |
+| `:out_of_attempts` | The attempts have reached some branch's limit. | One that has reached its limit |
+| `:out_of_time(wait_ms)` | The longest of the branches' waits is as much as the time left, or more. You could queue the work for after that wait. | One with that wait |
+| `:retry(wait_ms)` | Otherwise. It gives the longest of the branches' waits. | One with that wait |
+
+The plan's `cause` and `rule_index` are what a verdict would give on that branch. Among several it takes the most severe, with ties broken as for a verdict. The cause is the error that the rule matched, which needn't be the one that asked for the wait.
 
 ## What's proved
 These hold for every error and every list of rules. src/proofs/laws.stet and src/proofs/calls.stet have the laws that relate several calls, and the other claims are on the functions themselves.

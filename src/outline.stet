@@ -10,9 +10,15 @@ pub data Face { kind: Text, code: Text?, public_fields: Map<Text, Text> }
 
 // An outline lists errors as an indented list would, with each one followed by its causes. The top
 // error has depth 0.
-pub data Line { face: Face, depth: Size, ends_branch: Bool }
+pub data Line {
+  face: Face,
+  depth: Size,
+  ends_branch: Bool,
+  // The longest wait that this error or one above it asks for, or 0 if that's more.
+  requested_wait_ms: Int,
+}
 
-type Visit { error: read Error, depth: Size }
+type Visit { error: read Error, depth: Size, wait_above_ms: Int }
 
 // This keeps its own stack, since an error that's wrapped on each pass of a loop can be deeper than
 // a recursion could follow.
@@ -20,16 +26,18 @@ pub fn outline_of(top: Error) -> List<Line> {
   claim identical(as_entries(result), entries(top, 0))
   claim terminates
 
-  var lines = List<Line>(), pending: List<Visit> = [Visit { error: top, depth: 0 }]
+  var lines = List<Line>()
+  var pending: List<Visit> = [Visit { error: top, depth: 0, wait_above_ms: 0 }]
   while pending.pop() is some(visit) {
     invariant identical(as_entries(lines) + entries_left(pending), entries(top, 0))
     invariant every waiting in pending { waiting.depth <= lines.size }
     decreases entries(top, 0).size - lines.size
 
-    Visit { error, depth } = visit
+    Visit { error, depth, wait_above_ms } = visit
     face = Face { kind: error.kind, code: error.code, public_fields: error.public_fields }
     ends_branch = error.is_opaque or error.causes.is_empty()
-    lines.push(Line { face, depth, ends_branch })
+    requested_wait_ms = max(wait_above_ms, error.requested_wait_ms else 0)
+    lines.push(Line { face, depth, ends_branch, requested_wait_ms })
     if ends_branch { continue }
 
     spec later = entries_left(pending)
@@ -40,7 +48,7 @@ pub fn outline_of(top: Error) -> List<Line> {
       )
       invariant every waiting in pending { waiting.depth <= lines.size }
 
-      pending.push(Visit { error: cause, depth: depth + 1 })
+      pending.push(Visit { error: cause, depth: depth + 1, wait_above_ms: requested_wait_ms })
     }
   }
 
@@ -90,7 +98,7 @@ pub fn last_chain(lines: [Line]) -> Chain {
 
 // The claims are written in terms of these definitions, which are never compiled.
 
-// A Line whose depth has no limit.
+// What a verdict needs of a Line, with no limit on its depth.
 pub spec data Entry { face: Face, depth: Int, ends_branch: Bool }
 
 pub spec fn as_entries(lines: [Line]) -> [Entry] {

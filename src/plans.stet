@@ -23,7 +23,7 @@ fn Table.plan_outline(self, lines: [Line], attempts: Int, time_left_ms: Int?) ->
   var strictest: (Size, Action)? = none
   for at, line in lines {
     if not line.ends_branch { continue }
-    action = @rows[picks[at]].action(attempts, time_left_ms)
+    action = @rows[picks[at]].action(line.requested_wait_ms, attempts, time_left_ms)
     if strictest is some((end, other)) and not @overrides(picks[at], action, picks[end], other) {
       continue
     }
@@ -37,11 +37,11 @@ fn Table.plan_outline(self, lines: [Line], attempts: Int, time_left_ms: Int?) ->
 }
 
 // What a branch with this row would call for if it were alone.
-fn Row.action(self, attempts: Int, time_left_ms: Int?) -> Action {
+fn Row.action(self, requested_wait_ms: Int, attempts: Int, time_left_ms: Int?) -> Action {
   if not @can_retry { return :forbidden }
   if @schedule.attempt_limit is some(limit) and attempts >= limit { return :out_of_attempts }
 
-  wait_ms = @schedule.wait_after(attempts)
+  wait_ms = max(@schedule.wait_after(attempts), requested_wait_ms)
   if time_left_ms is some(left) and wait_ms >= left {
     :out_of_time(wait_ms)
   } else {

@@ -100,3 +100,59 @@ test "a limit of 1 stops the plan, but not the verdict" {
   expect table.classify(Error("dns")).can_retry
   expect table.plan(Error("dns"), 1).action == :out_of_attempts
 }
+
+test "the branch that asks for the longest wait is named, until another reaches its limit" {
+  batch = batch_of([slow_write(), http("429").with_requested_wait(7_000)])
+  expect plan(batch, 1) == by_http(:retry(7_000), 1, "429", [1])
+  expect plan(batch, 1, 7_001) == by_http(:retry(7_000), 1, "429", [1])
+  expect plan(batch, 1, 7_000) == by_http(:out_of_time(7_000), 1, "429", [1])
+  expect plan(batch, 5, 7_000) == by_timeout(:out_of_attempts, [0, 0])
+}
+
+fn write_through(proxy: Error) -> Error {
+  Error("write").caused_by(proxy.caused_by(Error("timeout")))
+}
+
+test "a request counts even if the rule didn't match its error, and has a shorter longest wait" {
+  write = write_through(Error("proxy").with_requested_wait(2_000))
+  expect plan(write, 1) == by_timeout(:retry(2_000), [0, 0])
+}
+
+test "a request can't shorten the rule's wait" {
+  proxy = each(
+    Error("proxy").with_requested_wait(50),
+    Error("proxy").with_requested_wait(-5),
+    Error("proxy").with_requested_wait(2_000).with_requested_wait(50),
+  )
+
+  expect plan(write_through(proxy), 1) == by_timeout(:retry(100), [0, 0])
+}
+
+test "a request beneath the cause counts, however large it is" {
+  error = http("503").caused_by(Error("proxy").with_requested_wait(Int.max_value()))
+  expect plan(error, 1) == by_http(:retry(Int.max_value()), 3, "503", [])
+  expect plan(error, 1, Int.max_value()).action == :out_of_time(Int.max_value())
+}
+
+test "an opaque error's own request counts, but nothing beneath it does" {
+  hidden = [http("400"), http("429").with_requested_wait(60_000)]
+  vendor = http("503").as_opaque().with_requested_wait(300).caused_by_all(hidden)
+  expect plan(vendor, 1) == by_http(:retry(300), 3, "503", [])
+  expect plan(vendor, 2) == by_http(:retry(400), 3, "503", [])
+}
+
+test "a bundle's request is on all its branches, which then tie as for a verdict" {
+  batch = batch_of([http("503"), slow_write()]).with_requested_wait(5_000)
+  expect plan(batch, 1) == by_timeout(:retry(5_000), [1, 0])
+  expect plan(batch.caused_by(slow_write()), 1) == by_timeout(:retry(5_000), [1, 0])
+}
+
+test "a request isn't passed on to a sibling" {
+  batch = batch_of([http("503").with_requested_wait(5_000), slow_write()])
+  expect plan(batch, 1) == by_http(:retry(5_000), 3, "503", [0])
+}
+
+test "asking for a wait doesn't make an error retryable" {
+  error = each(http("400"), Error("corrupt")).with_requested_wait(10)
+  expect plan(error, 1).action == :forbidden and not table_with([]).classify(error).can_retry
+}

@@ -126,4 +126,4 @@ None of the rules above relies on a check at run time.
 
 Two times grow with the square of a size, and were only measured by hand. Building a table takes about 0.5 s for 10,000 rules, and 16 s for 50,000. Making each of an error's public fields private takes about 0.6 s for 10,000 fields.
 
-The tests also check the proved rules a second way, in case a claim is wrong. Whole verdicts are compared with a slow, plain version on random errors and tables, and the calls that build an error are compared with a plain record.
+The tests also check the proved rules a second way, in case a claim is wrong. Whole verdicts and plans are compared with a slow, plain version on random errors and tables, and the calls that build an error are compared with a plain record.

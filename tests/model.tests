@@ -1,13 +1,14 @@
 // Compares the package with a slow, plain version that's written from the spec. Random errors and
 // rules use just a few names, so that they often match and tie.
 
-import errortable { Category, Cause, Error, Rule, Step, Table, Verdict }
+import errortable { Action, Category, Cause, Error, Plan, Rule, Step, Table, Verdict }
 import random
 import ./storage { busy, invalid, outage, unknown }
 
 const kinds: List<Text> = ["a", "b", "c"]
 const codes: List<Text> = ["1", "2"]
 const categories: List<Category> = [busy, invalid, outage, unknown]
+const waits: List<Int> = [0, 1, 2, 3, 4, 8, 12]
 
 fn one_of<T: Copy + Owned>(edit rng: random.Rng, choices: [T]) -> T {
   choices[rng.below(choices.size)]
@@ -20,6 +21,10 @@ fn random_error(edit rng: random.Rng, levels: Int) -> Error {
   if rng.below(3) == 0 { error = error.with_public("id", "public {rng.below(1000)}") }
   if rng.below(3) == 0 { error = error.with_private("id", "private") }
   if rng.below(8) == 0 { error = error.as_opaque() }
+  if rng.below(5) == 0 {
+    error = error.with_requested_wait(one_of(edit rng, waits + [-1, 20]))
+  }
+
   if levels == 0 { return error }
 
   for _ in 0..one_of(edit rng, [0, 1, 1, 1, 2, 3]) {
@@ -40,7 +45,17 @@ fn random_rule(edit rng: random.Rng) -> Rule {
 
   category = one_of(edit rng, categories)
   can_retry = rng.below(3) > 0
-  Rule { pattern, category, can_retry, message: if rng.below(3) > 0 { `<{id}>` } else { none } }
+  message: Text? = if rng.below(3) > 0 { `<{id}>` } else { none }
+  var rule = Rule { pattern, category, can_retry, message }
+  if not can_retry { return rule }
+
+  if rng.below(2) == 0 { rule.attempt_limit = 1 + rng.below(6) }
+  rule.first_wait_ms = one_of(edit rng, waits)
+  if rng.below(3) > 0 {
+    rule.longest_wait_ms = rule.first_wait_ms + one_of(edit rng, waits)
+  }
+
+  rule
 }
 
 // The rules are drawn one at a time, and those that a table would refuse are left out.
@@ -115,11 +130,13 @@ fn branch_verdict(rules: [Rule], top: Error, path: [Int]) -> Verdict {
   }
 }
 
+fn worst_of(verdicts: [Verdict], rules: [Rule]) -> Verdict {
+  verdicts.sorted_by(v => (-v.category.severity, v.can_retry, v.rule_index else rules.size))[0]
+}
+
 fn plain_verdict(rules: [Rule], top: Error) -> Verdict {
   verdicts = branch_paths(top).map(path => branch_verdict(rules, top, path))
-  ranked =
-    verdicts.sorted_by(v => (-v.category.severity, v.can_retry, v.rule_index else rules.size))
-  Verdict { ..ranked[0], can_retry: verdicts.all(verdict => verdict.can_retry) }
+  Verdict { ..worst_of(verdicts, rules), can_retry: verdicts.all(verdict => verdict.can_retry) }
 }
 
 test "every part of a verdict agrees with the plain version" (seed: u64) {
@@ -131,6 +148,70 @@ test "every part of a verdict agrees with the plain version" (seed: u64) {
     verdict = table.classify(error)
     expect verdict == plain_verdict(rules, error)
     expect not verdict.message.contains("private")
+  }
+}
+
+data PlainBranch { verdict: Verdict, has_reached_limit: Bool, wait: Int }
+
+fn plain_branch(rules: [Rule], top: Error, path: [Int], attempts: Int) -> PlainBranch {
+  verdict = branch_verdict(rules, top, path)
+  rule = if verdict.rule_index is some(at) {
+    rules[at]
+  } else {
+    Rule { pattern: [], category: outage }
+  }
+
+  var wait = rule.first_wait_ms
+  for _ in 1..attempts { wait *= 2 }
+  wait = min(wait, rule.longest_wait_ms else rule.first_wait_ms)
+  for depth in 0..=path.size {
+    if error_at(top, path[..depth]).requested_wait_ms is some(asked) { wait = max(wait, asked) }
+  }
+
+  has_reached_limit = rule.attempt_limit is some(limit) and attempts >= limit
+  PlainBranch { verdict, has_reached_limit, wait }
+}
+
+fn naming_worst(action: Action, responsible: [PlainBranch], rules: [Rule]) -> Plan {
+  worst = worst_of(responsible.map(branch => branch.verdict), rules)
+  Plan { action, cause: worst.cause, rule_index: worst.rule_index }
+}
+
+fn plain_plan(rules: [Rule], top: Error, attempts: Int, time_left: Int?) -> Plan {
+  branches = branch_paths(top).map(path => plain_branch(rules, top, path, max(attempts, 1)))
+  forbidding = branches.filter(branch => not branch.verdict.can_retry)
+  if not forbidding.is_empty() { return naming_worst(:forbidden, forbidding, rules) }
+
+  spent = branches.filter(branch => branch.has_reached_limit)
+  if not spent.is_empty() { return naming_worst(:out_of_attempts, spent, rules) }
+
+  wait = branches.map(branch => branch.wait).max() else panic("every error has a branch")
+  slowest = branches.filter(branch => branch.wait == wait)
+  if time_left is some(left) and wait >= left {
+    return naming_worst(:out_of_time(wait), slowest, rules)
+  }
+
+  naming_worst(:retry(wait), slowest, rules)
+}
+
+// Most random bundles have a branch that forbids a retry, so half of these tables retry everything.
+fn random_rules_for_plans(edit rng: random.Rng) -> List<Rule> {
+  rules = random_rules(edit rng)
+  if rng.below(2) == 0 { return rules }
+
+  rules.filter(rule => rule.can_retry and not rule.pattern.is_empty())
+    + [Rule { pattern: [], category: busy, can_retry: true, first_wait_ms: 1, longest_wait_ms: 8 }]
+}
+
+test "every part of a plan agrees with the plain version" (seed: u64) {
+  var rng = random.new(seed)
+  rules = random_rules_for_plans(edit rng)
+  table = Table(rules, otherwise: outage)
+  for _ in 0..20 {
+    error = random_error(edit rng, rng.below(6))
+    attempts = rng.below(8) - 1
+    time_left: Int? = if rng.below(2) == 0 { rng.below(22) - 1 } else { none }
+    expect table.plan(error, attempts, time_left) == plain_plan(rules, error, attempts, time_left)
   }
 }
 

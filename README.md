@@ -119,7 +119,7 @@ These hold for every error and every list of rules. src/proofs/laws.stet and src
 None of the rules above relies on a check at run time.
 
 ## What's only tested
-- Time and memory. Errors that are a million deep and a million wide are classified with 100 rules, which takes a few seconds each and about 500 MB.
+- Time and memory. Errors that are a million deep and a million wide are classified and planned for with 100 rules, which takes about 2 s each and 550 MB.
 - The defaults: a rule forbids a retry and has no message, and an error has no code, unless you say otherwise.
 - That your code can't change an error except by the calls above, or print or encode its private fields by accident.
 - The wording of a `TableError`, and the demo.

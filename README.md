@@ -90,6 +90,32 @@ The plan's `action` is the first of these that applies.
 
 The plan's `cause` and `rule_index` are what a verdict would give on that branch. Among several it takes the most severe, with ties broken as for a verdict. The cause is the error that the rule matched, which needn't be the one that asked for the wait.
 
+Here's a retry loop. demo/retry.stet is a whole program around it, which `stet run demo/retry.stet` runs.
+
+```stet
+import local/errortable { Error, Plan, Table }
+import tasks
+
+type GaveUp { error: Error, plan: Plan }
+
+// Calls `attempt` with 1, 2 and so on, until it succeeds or the plan is to give up.
+fn with_retries<T>(table: Table, budget: Duration, attempt: fn(Int) -> T fails Error) -> T {
+  deadline = Clock.monotonic() + budget
+  var attempts = 0
+  loop {
+    attempts += 1
+    return attempt(attempts) catch error {
+      plan = table.plan(error, attempts, time_left_ms: (deadline - Clock.monotonic()).ms())
+      :retry(wait_ms) = plan.action else fail GaveUp { error, plan }
+
+      // A sleep ends early if the task is canceled, and trying again then would be too soon.
+      if tasks.sleep(Duration.from_ms(wait_ms)) != :woke { fail GaveUp { error, plan } }
+      continue
+    }
+  }
+}
+```
+
 ## What's proved
 These hold for every error and every list of rules. src/proofs/laws.stet and src/proofs/calls.stet have the laws that relate several calls, and the other claims are on the functions themselves.
 

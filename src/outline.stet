@@ -10,23 +10,24 @@ pub data Face { kind: Text, code: Text?, public_fields: Map<Text, Text> }
 
 // An outline lists errors as an indented list would, with each one followed by its causes. The top
 // error has depth 0.
-pub data Line {
-  face: Face,
-  depth: Size,
-  ends_branch: Bool,
-  // The longest wait that this error or one above it asks for, or 0 if that's more.
-  requested_wait_ms: Int,
+pub data Line { face: Face, depth: Size, ends_branch: Bool }
+
+pub data Outline {
+  lines: List<Line>,
+  // For each branch, in order, the longest wait that an error on it asks for, and at least 0. These
+  // aren't in the lines, which every rule goes through, since longer lines made verdicts slower.
+  requested_waits_ms: List<Int>,
 }
 
 type Visit { error: read Error, depth: Size, wait_above_ms: Int }
 
 // This keeps its own stack, since an error that's wrapped on each pass of a loop can be deeper than
 // a recursion could follow.
-pub fn outline_of(top: Error) -> List<Line> {
-  claim identical(as_entries(result), entries(top, 0))
+pub fn outline_of(top: Error) -> Outline {
+  claim identical(as_entries(result.lines), entries(top, 0))
   claim terminates
 
-  var lines = List<Line>()
+  var lines = List<Line>(), requested_waits_ms = List<Int>()
   var pending: List<Visit> = [Visit { error: top, depth: 0, wait_above_ms: 0 }]
   while pending.pop() is some(visit) {
     invariant identical(as_entries(lines) + entries_left(pending), entries(top, 0))
@@ -36,9 +37,12 @@ pub fn outline_of(top: Error) -> List<Line> {
     Visit { error, depth, wait_above_ms } = visit
     face = Face { kind: error.kind, code: error.code, public_fields: error.public_fields }
     ends_branch = error.is_opaque or error.causes.is_empty()
-    requested_wait_ms = max(wait_above_ms, error.requested_wait_ms else 0)
-    lines.push(Line { face, depth, ends_branch, requested_wait_ms })
-    if ends_branch { continue }
+    lines.push(Line { face, depth, ends_branch })
+    wait_ms = max(wait_above_ms, error.requested_wait_ms else 0)
+    if ends_branch {
+      requested_waits_ms.push(wait_ms)
+      continue
+    }
 
     spec later = entries_left(pending)
     for at, cause in reverse error.causes {
@@ -48,11 +52,11 @@ pub fn outline_of(top: Error) -> List<Line> {
       )
       invariant every waiting in pending { waiting.depth <= lines.size }
 
-      pending.push(Visit { error: cause, depth: depth + 1, wait_above_ms: requested_wait_ms })
+      pending.push(Visit { error: cause, depth: depth + 1, wait_above_ms: wait_ms })
     }
   }
 
-  lines
+  Outline { lines, requested_waits_ms }
 }
 
 // A chain of errors from the top one down. The path has each later error's position among the
@@ -98,7 +102,7 @@ pub fn last_chain(lines: [Line]) -> Chain {
 
 // The claims are written in terms of these definitions, which are never compiled.
 
-// What a verdict needs of a Line, with no limit on its depth.
+// A Line whose depth has no limit.
 pub spec data Entry { face: Face, depth: Int, ends_branch: Bool }
 
 pub spec fn as_entries(lines: [Line]) -> [Entry] {

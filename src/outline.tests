@@ -1,5 +1,5 @@
 fn sketch(error: Error) -> Text {
-  outline_of(error)
+  outline_of(error).lines
     .map(
       line => "{">".repeat(line.depth)}{line.face.kind}{if line.ends_branch { "." } else { "" }}"
     )
@@ -21,19 +21,19 @@ test "an opaque error ends its branch" {
 test "an outline has only the public fields" {
   login = Error("login", "401").with_public("user", "ann").with_private("password", "hunter2")
   public_fields = Map<Text, Text>.of_pairs([("user", "ann")])
-  expect outline_of(login)[0].face == Face { kind: "login", code: "401", public_fields }
+  expect outline_of(login).lines[0].face == Face { kind: "login", code: "401", public_fields }
 }
 
 test "a chain can be deeper than the call stack" {
   var error = Error("timeout")
   for _ in 0..200_000 { error = Error("attempt").caused_by(error) }
-  lines = outline_of(error)
+  lines = outline_of(error).lines
   expect lines.size == 200_001 and lines[200_000].depth == 200_000
 }
 
 test "a chain skips the causes of earlier siblings" {
   first = Error("a").caused_by_all([Error("a0"), Error("a1")])
   second = Error("b").caused_by_all([first, Error("b1"), Error("b2")])
-  chain = last_chain(outline_of(Error("top").caused_by_all([first, second])))
+  chain = last_chain(outline_of(Error("top").caused_by_all([first, second])).lines)
   expect chain.faces.map(face => face.kind) == ["top", "b", "b2"] and chain.path == [1, 2]
 }

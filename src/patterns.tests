@@ -10,7 +10,7 @@ fn chain_of(kinds: [Str]) -> Error {
 }
 
 fn matches_chain(pattern: [Step], error: Error) -> Bool {
-  matches_by_line(pattern, outline_of(error)).last() == true
+  matches_by_line(pattern, outline_of(error).lines).last() == true
 }
 
 test "a step matches a kind, a code or both" {
@@ -35,10 +35,10 @@ test "steps match in order, and each needs an error of its own" {
 
 test "a match never spans two branches" {
   batch = Error("batch").caused_by_all([chain_of(["write", "full"]), chain_of(["read", "timeout"])])
-  expect matches_by_line(slow_write, outline_of(batch)) == [false, false, false, false, false]
+  expect matches_by_line(slow_write, outline_of(batch).lines) == [false, false, false, false, false]
 }
 
 test "a wrapper above a bundle counts for each branch" {
   write = Error("write").caused_by_all([Error("timeout"), Error("full"), Error("timeout")])
-  expect matches_by_line(slow_write, outline_of(write)) == [false, true, false, true]
+  expect matches_by_line(slow_write, outline_of(write).lines) == [false, true, false, true]
 }

@@ -15,15 +15,23 @@ pub data Plan {
 // counts as 1 if it's less.
 pub fn Table.plan(self, error: Error, attempts: Int, time_left_ms: Int? = none) -> Plan {
   proof outline_has_the_branches(error)
-  @plan_outline(outline_of(error), max(attempts, 1), time_left_ms)
+  Outline { lines, requested_waits_ms } = outline_of(error)
+  @plan_outline(lines, requested_waits_ms, max(attempts, 1), time_left_ms)
 }
 
-fn Table.plan_outline(self, lines: [Line], attempts: Int, time_left_ms: Int?) -> Plan {
+fn Table.plan_outline(
+  self,
+  lines: [Line],
+  requested_waits_ms: [Int],
+  attempts: Int,
+  time_left_ms: Int?,
+) -> Plan {
   picks = @pick_rows(lines)
-  var strictest: (Size, Action)? = none
+  var strictest: (Size, Action)? = none, branch = 0
   for at, line in lines {
     if not line.ends_branch { continue }
-    action = @rows[picks[at]].action(line.requested_wait_ms, attempts, time_left_ms)
+    action = @rows[picks[at]].action(requested_waits_ms[branch], attempts, time_left_ms)
+    branch += 1
     if strictest is some((end, other)) and not @overrides(picks[at], action, picks[end], other) {
       continue
     }

@@ -4,9 +4,9 @@ part plans, proofs/calls, proofs/laws, proofs/tables
 
 import ./errors { Error }
 import ./outline {
-  Branch, Entry, Face, Line, a_path_leads_along_its_branch, branches_are_real, is_branch_of,
-  is_visible, as_entries, branches, branches_of_causes, chain_down_to, entries, face_of,
-  is_branch_end, is_outline, last_branch, last_chain, sizes_follow_depth, outline_branches,
+  Branch, Entry, Face, Line, Outline, a_path_leads_along_its_branch, branches_are_real,
+  is_branch_of, is_visible, as_entries, branches, branches_of_causes, chain_down_to, entries,
+  face_of, is_branch_end, is_outline, last_branch, last_chain, sizes_follow_depth, outline_branches,
   outline_has_the_branches, outline_of,
 }
 import ./patterns {
@@ -190,7 +190,7 @@ pub fn Table.classify(self, error: Error) -> Verdict {
   proof outline_has_the_branches(error)
   proof outline_rows_follow_branches(self, entries(error, 0))
   proof rows_follow_branches(self, [], [], error)
-  @classify_outline(outline_of(error))
+  @classify_outline(outline_of(error).lines)
 }
 
 fn Table.classify_outline(self, lines: [Line]) -> Verdict {

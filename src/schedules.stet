@@ -6,6 +6,7 @@ pub data Schedule { attempt_limit: Int? = none, first_wait_ms: Wait = 0, longest
 
 pub fn Schedule.wait_after(self, attempts: Int) -> Int {
   proved require attempts >= 1
+  claim result == @doubled_wait(attempts)
 
   if @first_wait_ms == 0 { return 0 }
 
@@ -13,4 +14,9 @@ pub fn Schedule.wait_after(self, attempts: Int) -> Int {
   factor = Int(2).checked_pow(attempts - 1) else return @longest_wait_ms
   doubled = @first_wait_ms.checked_mul(factor) else return @longest_wait_ms
   min(doubled, @longest_wait_ms)
+}
+
+// The claims are written in terms of this definition, whose arithmetic is exact.
+pub spec fn Schedule.doubled_wait(self, attempts: Int) -> Int {
+  min(@first_wait_ms * Int(2).power(max(attempts - 1, 0)), @longest_wait_ms)
 }

@@ -25,12 +25,14 @@ type Visit { error: read Error, depth: Size, wait_above_ms: Int }
 // a recursion could follow.
 pub fn outline_of(top: Error) -> Outline {
   claim identical(as_entries(result.lines), entries(top, 0))
+  claim result.requested_waits_ms == requests(top, 0)
   claim terminates
 
   var lines = List<Line>(), requested_waits_ms = List<Int>()
   var pending: List<Visit> = [Visit { error: top, depth: 0, wait_above_ms: 0 }]
   while pending.pop() is some(visit) {
     invariant identical(as_entries(lines) + entries_left(pending), entries(top, 0))
+    invariant requested_waits_ms + requests_left(pending) == requests(top, 0)
     invariant every waiting in pending { waiting.depth <= lines.size }
     decreases entries(top, 0).size - lines.size
 
@@ -45,11 +47,14 @@ pub fn outline_of(top: Error) -> Outline {
     }
 
     spec later = entries_left(pending)
+    spec later_requests = requests_left(pending)
     for at, cause in reverse error.causes {
       invariant identical(
         entries_left(pending),
         error.causes[at..].flat_map(each => entries(each, depth + 1)) + later,
       )
+      invariant requests_left(pending)
+        == error.causes[at..].flat_map(each => requests(each, wait_ms)) + later_requests
       invariant every waiting in pending { waiting.depth <= lines.size }
 
       pending.push(Visit { error: cause, depth: depth + 1, wait_above_ms: wait_ms })
@@ -179,7 +184,29 @@ pub spec fn is_visible(top: Error, path: [Int]) -> Bool {
     and is_visible(top.causes[position], path[1..])
 }
 
+// The longest wait that an error along this path asks for, and at least 0.
+pub spec fn longest_request(top: Error, path: [Int]) -> Int {
+  claim result >= 0
+
+  own = max(top.requested_wait_ms else 0, 0)
+  position = path.first() else return own
+  if not 0 <= position < top.causes.size { return own }
+  max(own, longest_request(top.causes[position], path[1..]))
+}
+
+// The longest request on each branch through an error, given the longest one above it.
+pub spec fn requests(error: Error, above: Int) -> [Int] {
+  longest = max(above, error.requested_wait_ms else 0)
+  if is_branch_end(error) { return [longest] }
+  error.causes.flat_map(cause => requests(cause, longest))
+}
+
 spec fn entries_left(pending: [Visit]) -> [Entry] {
   next = pending.last() else return []
   entries(next.error, next.depth) + entries_left(pending[..pending.size - 1])
+}
+
+spec fn requests_left(pending: [Visit]) -> [Int] {
+  next = pending.last() else return []
+  requests(next.error, next.wait_above_ms) + requests_left(pending[..pending.size - 1])
 }

@@ -161,3 +161,60 @@ pub proof fn a_path_leads_along_its_branch(top: Error, faces: [Face], path: [Int
     a_path_leads_along_its_branch(top.causes[path[0]], faces[1..], path[1..], depth - 1)
   }
 }
+
+// The waits that are passed down the tree are those that are found along each branch's path.
+pub proof fn requests_follow_branches(top: Error) {
+  claim requests(top, 0) == branches([], [], top).map(branch => longest_request(top, branch.path))
+
+  error_has_its_requests(top, [], [], top, 0)
+}
+
+proof fn error_has_its_requests(top: Error, above: [Face], path: [Int], error: Error, wait: Int) {
+  require identical(error_at(top, path), error)
+  require longest_request(top, path) == max(wait, error.requested_wait_ms else 0)
+
+  claim requests(error, wait)
+    == branches(above, path, error).map(branch => longest_request(top, branch.path))
+
+  if not is_branch_end(error) {
+    causes_have_their_requests(top, above + [face_of(error)], path, error.causes, error.causes.size)
+  }
+}
+
+proof fn causes_have_their_requests(
+  top: Error,
+  above: [Face],
+  path: [Int],
+  causes: [Error],
+  count: Int,
+) {
+  require error_at(top, path) is some(error) and identical(error.causes, causes)
+  require 0 <= count <= causes.size
+
+  spec wait = longest_request(top, path)
+
+  claim causes[..count].flat_map(cause => requests(cause, wait))
+    == branches_of_causes(above, path, causes, count)
+      .map(branch => longest_request(top, branch.path))
+
+  if count > 0 {
+    causes_have_their_requests(top, above, path, causes, count - 1)
+    a_path_goes_on_to_a_cause(top, path, causes, count - 1)
+    error_has_its_requests(top, above, path + [count - 1], causes[count - 1], wait)
+  }
+}
+
+proof fn a_path_goes_on_to_a_cause(top: Error, path: [Int], causes: [Error], position: Int) {
+  require error_at(top, path) is some(error) and identical(error.causes, causes)
+  require 0 <= position < causes.size
+  decreases path.size
+
+  claim identical(error_at(top, path + [position]), causes[position])
+  claim longest_request(top, path + [position])
+    == max(longest_request(top, path), causes[position].requested_wait_ms else 0)
+
+  if path.size > 0 {
+    a_path_goes_on_to_a_cause(top.causes[path[0]], path[1..], causes, position)
+    prove (path + [position])[1..] == path[1..] + [position]
+  }
+}

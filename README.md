@@ -136,6 +136,11 @@ These hold for every error and every list of rules. src/proofs/laws.stet and src
 - Private fields, and whatever is beneath an opaque error, have no effect on any part of a verdict, including its message. That stays true whatever calls come later, and however the error is wrapped or bundled.
 - Adding wrappers, at any depths, changes neither the category nor the decision, if they aren't opaque and no step of any rule matches them.
 
+**A plan**
+- Every error gets one, for any number of attempts and any time left. Planning uses no port, so it can't sleep, read a clock or draw a random number.
+- The action is the first of the four that applies. Its wait is exactly the longest of the branches' waits, with the doubling worked out as if numbers had no limit.
+- It has the cause and the rule of the most severe branch that's responsible, with ties broken as for a verdict.
+
 ## Where the proofs stop
 - They assume that memory doesn't run out, and that Stet's standard library meets its own claims.
 - They can't tell whether what you marked public is safe to show. That goes for your rules' and categories' messages too.

@@ -1,13 +1,14 @@
 // A table of rules, which picks a rule for each branch of an error and combines the branches.
 
-part plans, proofs/calls, proofs/laws, proofs/tables
+part plans, proofs/calls, proofs/laws, proofs/plans, proofs/tables
 
 import ./errors { Error }
 import ./outline {
   Branch, Entry, Face, Line, Outline, a_path_leads_along_its_branch, branches_are_real,
   is_branch_of, is_visible, as_entries, branches, branches_of_causes, chain_down_to, entries,
   face_of, is_branch_end, is_outline, last_branch, last_chain, sizes_follow_depth, outline_branches,
-  outline_has_the_branches, outline_of,
+  outline_has_the_branches, outline_of, branches_are_only_added, longest_request,
+  requests_follow_branches,
 }
 import ./patterns {
   Step, appears_in, covers, depths_of_match, describes, earliest_matches_suffice, hides,
@@ -395,12 +396,17 @@ spec fn Table.rows_for(self, found: [Branch]) -> [Int] {
 spec fn Table.reports_on(self, branch: Branch, verdict: Verdict) -> Bool {
   row = @rows[@first_match(branch.faces, 0)]
   depths = depths_of_match(row.pattern, branch.faces)
-  depth = depths.last() else return false
   verdict.message == message_of(row, depths.map(each => branch.faces[each]))
-    and verdict.cause.kind == branch.faces[depth].kind
-    and verdict.cause.code == branch.faces[depth].code
+    and @is_cause_on(branch, verdict.cause)
+}
+
+spec fn Table.is_cause_on(self, branch: Branch, cause: Cause) -> Bool {
+  row = @rows[@first_match(branch.faces, 0)]
+  depth = depths_of_match(row.pattern, branch.faces).last() else return false
+  cause.kind == branch.faces[depth].kind
+    and cause.code == branch.faces[depth].code
     and depth <= branch.path.size
-    and verdict.cause.path == branch.path[..depth]
+    and cause.path == branch.path[..depth]
 }
 
 spec fn message_of(row: Row, matched: [Face]) -> [u8] {

@@ -24,6 +24,18 @@ pub proof fn sizes_follow_depth(outline: [Entry]) {
   if outline.size > 1 { sizes_follow_depth(outline[..outline.size - 1]) }
 }
 
+pub proof fn branches_are_only_added(outline: [Entry], count: Int) {
+  require 0 <= count <= outline.size
+  decreases outline.size
+
+  spec earlier = outline_branches(outline[..count])
+
+  claim earlier.size <= outline_branches(outline).size
+    and identical(outline_branches(outline)[..earlier.size], earlier)
+
+  if count < outline.size { branches_are_only_added(outline[..outline.size - 1], count) }
+}
+
 pub proof fn outline_has_the_branches(top: Error) {
   claim is_outline(entries(top, 0))
   claim identical(outline_branches(entries(top, 0)), branches([], [], top))

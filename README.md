@@ -140,6 +140,9 @@ These hold for every error and every list of rules. src/proofs/laws.stet and src
 - Every error gets one, for any number of attempts and any time left. Planning uses no port, so it can't sleep, read a clock or draw a random number.
 - The action is the first of the four that applies. Its wait is exactly the longest of the branches' waits, with the doubling worked out as if numbers had no limit.
 - It has the cause and the rule of the most severe branch that's responsible, with ties broken as for a verdict.
+- It's only a retry if each branch matches one of your rules, and that rule allows a retry and hasn't reached its limit. The wait is then at least each of those rules' waits, never negative, and less than any time left that you gave.
+- Its wait is never less than an error asked for, wherever that error is, unless it's beneath an opaque one.
+- It's forbidden exactly when the verdict doesn't allow a retry.
 
 ## Where the proofs stop
 - They assume that memory doesn't run out, and that Stet's standard library meets its own claims.

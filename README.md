@@ -143,6 +143,7 @@ These hold for every error and every list of rules. src/proofs/laws.stet and src
 - It's only a retry if each branch matches one of your rules, and that rule allows a retry and hasn't reached its limit. The wait is then at least each of those rules' waits, never negative, and less than any time left that you gave.
 - Its wait is never less than an error asked for, wherever that error is, unless it's beneath an opaque one.
 - It's forbidden exactly when the verdict doesn't allow a retry.
+- Whatever is beneath an opaque error has no effect on any part of a plan. That stays true whatever calls come later, and however the error is wrapped or bundled.
 
 ## Where the proofs stop
 - They assume that memory doesn't run out, and that Stet's standard library meets its own claims.

@@ -24,6 +24,7 @@ pub proof fn no_call_reveals_anything(
   b: Error,
   name: Text,
   value: Text,
+  ms: Int,
   other: Error,
   before: List<Error>,
   after: List<Error>,
@@ -33,6 +34,7 @@ pub proof fn no_call_reveals_anything(
   claim look_alike(a.as_opaque(), b.as_opaque())
   claim look_alike(a.with_public(name, value), b.with_public(name, value))
   claim look_alike(a.with_private(name, value), b.with_private(name, value))
+  claim look_alike(a.with_requested_wait(ms), b.with_requested_wait(ms))
   claim look_alike(a.caused_by(other), b.caused_by(other))
   claim look_alike(a.caused_by_all(after), b.caused_by_all(after))
   claim look_alike(other.caused_by(a), other.caused_by(b))

@@ -2,7 +2,8 @@
 
 part of tables
 
-// Whether two errors differ only in their private fields and in what's beneath opaque errors.
+// Whether two errors differ only in their private fields, in the waits that they ask for and in
+// what's beneath opaque errors.
 spec fn look_alike(a: Error, b: Error) -> Bool {
   a.kind == b.kind
     and a.code == b.code
@@ -13,7 +14,8 @@ spec fn look_alike(a: Error, b: Error) -> Bool {
         and every i in 0..a.causes.size { look_alike(a.causes[i], b.causes[i]) }))
 }
 
-// No part of a verdict depends on a private field, or on anything beneath an opaque error.
+// No part of a verdict depends on a private field, a requested wait or anything beneath an opaque
+// error.
 pub proof fn hidden_parts_change_nothing(table: Table, a: Error, b: Error) {
   require look_alike(a, b)
 

@@ -117,7 +117,7 @@ fn with_retries<T>(table: Table, budget: Duration, attempt: fn(Int) -> T fails E
 ```
 
 ## What's proved
-These hold for every error and every list of rules. src/proofs/laws.stet and src/proofs/calls.stet have the laws that relate several calls, and the other claims are on the functions themselves.
+These hold for every error and every list of rules. In src/proofs, laws.stet, calls.stet and plan_laws.stet have the laws that relate several calls, and the other claims are on the functions themselves.
 
 **Building an error**
 - Each call sets just what it says, and leaves the rest of the error alone, including the order of its other public fields. So only `with_public` makes a field public, and only the one that it names, no call takes opacity away, and nothing moves up from a cause.
@@ -135,6 +135,7 @@ These hold for every error and every list of rules. src/proofs/laws.stet and src
 - The message is the winning rule's, filled from the public fields of the errors that it matched on that branch, innermost first. If the rule has none, or a field isn't there, it's the category's.
 - Private fields, and whatever is beneath an opaque error, have no effect on any part of a verdict, including its message. That stays true whatever calls come later, and however the error is wrapped or bundled.
 - Adding wrappers, at any depths, changes neither the category nor the decision, if they aren't opaque and no step of any rule matches them.
+- No part of a verdict depends on the rules' limits and waits, or on the waits that errors ask for.
 
 **A plan**
 - Every error gets one, for any number of attempts and any time left. Planning uses no port, so it can't sleep, read a clock or draw a random number.

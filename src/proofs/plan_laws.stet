@@ -194,3 +194,73 @@ proof fn looks_and_asks_like_itself(error: Error) {
     looks_and_asks_like_itself(cause)
   }
 }
+
+// Errors that look alike get the same verdict, whatever calls come later.
+pub proof fn a_request_changes_no_verdict(error: Error, ms: Int) {
+  claim look_alike(error.with_requested_wait(ms), error)
+
+  looks_like_itself(error)
+}
+
+// Two lists of rules that differ only in their limits and waits give the same verdicts.
+pub proof fn limits_and_waits_change_no_verdict(
+  rules: [Rule],
+  others: [Rule],
+  otherwise: Category,
+  error: Error,
+) {
+  require rules.size == others.size
+  require every i, rule in rules { without_schedule(rule) == without_schedule(others[i]) }
+
+  claim if Table.new(rules, otherwise) returns a and Table.new(others, otherwise) returns b {
+    a.classify(error) == b.classify(error)
+  }
+
+  if Table.new(rules, otherwise) returns a and Table.new(others, otherwise) returns b {
+    verdicts_agree(a, b, error)
+  }
+}
+
+spec fn without_schedule(rule: Rule) -> Rule {
+  Rule { ..rule, attempt_limit: none, first_wait_ms: 0, longest_wait_ms: none }
+}
+
+spec fn differ_only_in_schedules(a: Table, b: Table) -> Bool {
+  a.rows.size == b.rows.size and every i, row in a.rows {
+    row.pattern == b.rows[i].pattern
+      and row.category == b.rows[i].category
+      and row.can_retry == b.rows[i].can_retry
+      and if row.template is some(template) {
+        b.rows[i].template is some(other) and template.tokens() == other.tokens()
+      } else {
+        b.rows[i].template is none
+      }
+  }
+}
+
+proof fn verdicts_agree(a: Table, b: Table, error: Error) {
+  require differ_only_in_schedules(a, b)
+
+  claim a.classify(error) == b.classify(error)
+
+  found = branches([], [], error)
+  prove every branch in found {
+    a.first_match(branch.faces, 0) == b.first_match(branch.faces, 0)
+  } by {
+    both_pick_the_same_row(a, b, branch.faces, 0)
+  }
+
+  prove a.rows_for(found) == b.rows_for(found)
+  rows_follow_branches(a, [], [], error)
+  rows_follow_branches(b, [], [], error)
+  prove a.winning_row(a.classify(error)) == b.winning_row(b.classify(error))
+}
+
+proof fn both_pick_the_same_row(a: Table, b: Table, chain: [Face], start: Int) {
+  require differ_only_in_schedules(a, b), 0 <= start < a.rows.size
+  decreases a.rows.size - start
+
+  claim a.first_match(chain, start) == b.first_match(chain, start)
+
+  if start + 1 < a.rows.size { both_pick_the_same_row(a, b, chain, start + 1) }
+}

@@ -22,10 +22,6 @@ pub fn Table.plan(self, error: Error, attempts: Int, time_left_ms: Int? = none) 
   proof outline_has_the_branches(error)
   proof requests_follow_branches(error)
   Outline { lines, requested_waits_ms } = outline_of(error)
-  prove identical(
-    @listed_needs(branches([], [], error), requested_waits_ms, max(attempts, 1)),
-    @needs_of(error, attempts),
-  )
   @plan_outline(lines, requested_waits_ms, max(attempts, 1), time_left_ms)
 }
 

@@ -227,6 +227,5 @@ proof fn a_path_goes_on_to_a_cause(top: Error, path: [Int], causes: [Error], pos
 
   if path.size > 0 {
     a_path_goes_on_to_a_cause(top.causes[path[0]], path[1..], causes, position)
-    prove (path + [position])[1..] == path[1..] + [position]
   }
 }

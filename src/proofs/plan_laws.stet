@@ -189,7 +189,6 @@ pub proof fn no_call_reveals_anything_to_a_plan(
 proof fn looks_and_asks_like_itself(error: Error) {
   claim look_and_ask_alike(error, error)
 
-  looks_like_itself(error)
   prove every cause in error.causes { look_and_ask_alike(cause, cause) } by {
     looks_and_asks_like_itself(cause)
   }
@@ -198,8 +197,6 @@ proof fn looks_and_asks_like_itself(error: Error) {
 // Errors that look alike get the same verdict, whatever calls come later.
 pub proof fn a_request_changes_no_verdict(error: Error, ms: Int) {
   claim look_alike(error.with_requested_wait(ms), error)
-
-  looks_like_itself(error)
 }
 
 // Two lists of rules that differ only in their limits and waits give the same verdicts.
@@ -246,21 +243,10 @@ proof fn verdicts_agree(a: Table, b: Table, error: Error) {
   found = branches([], [], error)
   prove every branch in found {
     a.first_match(branch.faces, 0) == b.first_match(branch.faces, 0)
-  } by {
-    both_pick_the_same_row(a, b, branch.faces, 0)
   }
 
   prove a.rows_for(found) == b.rows_for(found)
   rows_follow_branches(a, [], [], error)
   rows_follow_branches(b, [], [], error)
   prove a.winning_row(a.classify(error)) == b.winning_row(b.classify(error))
-}
-
-proof fn both_pick_the_same_row(a: Table, b: Table, chain: [Face], start: Int) {
-  require differ_only_in_schedules(a, b), 0 <= start < a.rows.size
-  decreases a.rows.size - start
-
-  claim a.first_match(chain, start) == b.first_match(chain, start)
-
-  if start + 1 < a.rows.size { both_pick_the_same_row(a, b, chain, start + 1) }
 }

@@ -1,7 +1,7 @@
 # Notes
 
 ## Open questions about the spec
-- **May the new fault break a caller that matches on every `TableError`?** The owner asks for a new fault, and also for old programs to work unchanged. In Stet a `match` has to cover every case, so one that lists the three older faults and has no `else` needs an arm for `:bad_retry` before it compiles again. The new fault wins. The alternative is a second kind of rule and a second constructor, just for tables with limits and waits.
+- **May the new fault and the new fields stop an old program from compiling?** The owner asks for them, and also for old programs to work unchanged. In Stet a `match` has to cover every case, so one that lists the three older faults and has no `else` needs an arm for `:bad_retry`. Likewise, a pattern that takes a `Rule` apart into its four older fields needs a `..`. The compiler points to both, and the additions win. The alternative is a second kind of rule and a second constructor, just for tables with limits and waits.
 
 ## Rules that must always hold
 1. I'm told that I may try again only when every branch of the failure allows it.

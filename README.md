@@ -156,9 +156,9 @@ None of the rules above relies on a check at run time.
 
 ## What's only tested
 - Time and memory. Errors that are a million deep and a million wide are classified and planned for with 100 rules, which takes about 2 s each and 550 MB.
-- The defaults: a rule forbids a retry and has no message, and an error has no code, unless you say otherwise.
+- The defaults: a rule forbids a retry and has no message, limit or wait, an error has no code, and a plan has no limit on time, unless you say otherwise.
 - That your code can't change an error except by the calls above, or print or encode its private fields by accident.
-- The wording of a `TableError`, and the demo.
+- The wording of a `TableError`, and the demos, including the retry loop above.
 
 Two times grow with the square of a size, and were only measured by hand. Building a table takes about 0.5 s for 10,000 rules, and 16 s for 50,000. Making each of an error's public fields private takes about 0.6 s for 10,000 fields.
 

@@ -41,7 +41,7 @@ fn Table.plan_outline(
   claim @is_plan_for(needs, time_left_ms, result)
 
   picks = @pick_rows(lines)
-  spec var named = 0
+  spec var named = 0  // The position among the branches of the strictest one so far.
   var strictest: (Size, Action)? = none, branch = 0
   for at, line in lines {
     invariant branch == outline_branches(outline[..at]).size and branch <= needs.size

@@ -8,6 +8,10 @@ import ./errors { Error, error_at }
 // What can be seen of one error, apart from its causes.
 pub data Face { kind: Text, code: Text?, public_fields: Map<Text, Text> }
 
+fn Face.of(error: Error) -> Face {
+  Face { kind: error.kind, code: error.code, public_fields: error.public_fields }
+}
+
 // An outline lists errors as an indented list would, with each one followed by its causes. The top
 // error has depth 0.
 pub data Line { face: Face, depth: Size, ends_branch: Bool }
@@ -21,25 +25,51 @@ pub data Outline {
 
 type Visit { error: read Error, depth: Size, wait_above_ms: Int }
 
-// This keeps its own stack, since an error that's wrapped on each pass of a loop can be deeper than
-// a recursion could follow.
 pub fn outline_of(top: Error) -> Outline {
   claim identical(as_entries(result.lines), entries(top, 0))
   claim result.requested_waits_ms == requests(top, 0)
+
+  outline_beneath([], 0, top)
+}
+
+// Outlines the error at this path, beneath its wrappers, as if they had no other causes. Returns
+// none if the path leads nowhere, or beneath an opaque error, where even the number of causes is
+// hidden.
+pub fn outline_of_part(top: Error, path: [Int]) -> Outline? {
+  var wrappers = List<Line>(), wait_ms = 0
+  var error: read Error = top
+  for depth, position in path {
+    if error.is_opaque { return none }
+    wrappers.push(Line { face: Face.of(error), depth, ends_branch: false })
+    wait_ms = max(wait_ms, error.requested_wait_ms else 0)
+    error = try error.causes.get(position)
+  }
+
+  outline_beneath(wrappers, wait_ms, error)
+}
+
+// This keeps its own stack, since an error that's wrapped on each pass of a loop can be deeper than
+// a recursion could follow.
+fn outline_beneath(take wrappers: List<Line>, wrappers_wait_ms: Int, part: Error) -> Outline {
+  spec whole = as_entries(old wrappers) + entries(part, (old wrappers).size)
+
+  claim identical(as_entries(result.lines), whole)
+  claim result.requested_waits_ms == requests(part, wrappers_wait_ms)
   claim terminates
 
-  var lines = List<Line>(), requested_waits_ms = List<Int>()
-  var pending: List<Visit> = [Visit { error: top, depth: 0, wait_above_ms: 0 }]
+  var lines = wrappers, requested_waits_ms = List<Int>()
+  var pending: List<Visit> = [
+    Visit { error: part, depth: lines.size, wait_above_ms: wrappers_wait_ms },
+  ]
   while pending.pop() is some(visit) {
-    invariant identical(as_entries(lines) + entries_left(pending), entries(top, 0))
-    invariant requested_waits_ms + requests_left(pending) == requests(top, 0)
+    invariant identical(as_entries(lines) + entries_left(pending), whole)
+    invariant requested_waits_ms + requests_left(pending) == requests(part, wrappers_wait_ms)
     invariant every waiting in pending { waiting.depth <= lines.size }
-    decreases entries(top, 0).size - lines.size
+    decreases whole.size - lines.size
 
     Visit { error, depth, wait_above_ms } = visit
-    face = Face { kind: error.kind, code: error.code, public_fields: error.public_fields }
     ends_branch = error.is_opaque or error.causes.is_empty()
-    lines.push(Line { face, depth, ends_branch })
+    lines.push(Line { face: Face.of(error), depth, ends_branch })
     wait_ms = max(wait_above_ms, error.requested_wait_ms else 0)
     if ends_branch {
       requested_waits_ms.push(wait_ms)

@@ -1,5 +1,7 @@
-fn sketch(error: Error) -> Text {
-  outline_of(error).lines
+fn sketch(error: Error) -> Text { sketch_of(outline_of(error)) }
+
+fn sketch_of(outline: Outline) -> Text {
+  outline.lines
     .map(
       line => "{">".repeat(line.depth)}{line.face.kind}{if line.ends_branch { "." } else { "" }}"
     )
@@ -36,4 +38,12 @@ test "a chain skips the causes of earlier siblings" {
   second = Error("b").caused_by_all([first, Error("b1"), Error("b2")])
   chain = last_chain(outline_of(Error("top").caused_by_all([first, second])).lines)
   expect chain.faces.map(face => face.kind) == ["top", "b", "b2"] and chain.path == [1, 2]
+}
+
+test "a part's outline has its wrappers and its causes, and nothing that's beside them" {
+  write = Error("write").caused_by_all([Error("timeout"), Error("full")])
+  folder = Error("folder").caused_by_all([Error("a"), write, Error("b")])
+  batch = Error("batch").caused_by_all([Error("c"), folder, Error("d")])
+  outline = outline_of_part(batch, [1, 1]) else panic("the path leads to the write")
+  expect sketch_of(outline) == "batch >folder >>write >>>timeout. >>>full."
 }

@@ -1,14 +1,14 @@
 // A table of rules, which picks a rule for each branch of an error and combines the branches.
 
-part plans, proofs/calls, proofs/laws, proofs/plan_laws, proofs/plans, proofs/tables
+part parts, plans, proofs/calls, proofs/laws, proofs/plan_laws, proofs/plans, proofs/tables
 
 import ./errors { Error, error_at }
 import ./outline {
   Branch, Entry, Face, Line, Outline, a_path_leads_along_its_branch, branches_are_real,
   is_branch_of, is_visible, as_entries, branches, branches_of_causes, chain_down_to, entries,
   face_of, is_branch_end, is_outline, last_branch, last_chain, sizes_follow_depth, outline_branches,
-  outline_has_the_branches, outline_of, branches_are_only_added, longest_request, requests,
-  requests_follow_branches,
+  outline_has_the_branches, outline_of, outline_of_part, branches_are_only_added, longest_request,
+  requests, requests_follow_branches,
 }
 import ./patterns {
   Step, appears_in, covers, depths_of_match, describes, earliest_matches_suffice, hides,

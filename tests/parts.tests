@@ -1,0 +1,107 @@
+import errortable { Category, Cause, Error, Rule, Table, Verdict }
+import ./storage { batch_of, chain_of }
+
+const rejected = Category { name: "rejected", severity: 1, message: "The request was rejected." }
+const busy = Category { name: "busy", severity: 2, message: "The service is busy." }
+const unsure = Category { name: "unsure", severity: 3, message: "It may have gone through." }
+const bug = Category { name: "bug", severity: 4, message: "Something went wrong." }
+
+const rules: List<Rule> = [
+  Rule {
+    pattern: [:kind("payment"), :kind("timeout")],
+    category: unsure,
+    message: `Check order {order}.`,
+  },
+  Rule { pattern: [:code("400")], category: rejected },
+  Rule {
+    pattern: [:kind("upload"), :code("503")],
+    category: busy,
+    can_retry: true,
+    message: `{bucket} is busy.`,
+    attempt_limit: 3,
+    first_wait_ms: 100,
+    longest_wait_ms: 1_000,
+  },
+  Rule { pattern: [:kind("timeout")], category: busy, can_retry: true, first_wait_ms: 50 },
+  Rule { pattern: [:kind("import")], category: rejected },
+]
+
+fn the_table() -> Table { Table(rules, otherwise: bug) }
+fn classify(error: Error, path: [Int]) -> Verdict? { the_table().classify_part(error, path) }
+
+fn http(code: Str) -> Error { Error("http", code) }
+fn upload_of(take causes: List<Error>) -> Error { Error("upload").caused_by_all(causes) }
+
+fn photos() -> Error {
+  upload_of([http("503"), http("400"), Error("timeout")]).with_public("bucket", "photos")
+}
+
+fn upload_with_folder(take more: List<Error>) -> Error {
+  folder = Error("folder").caused_by_all([Error("timeout"), http("503")]).caused_by_all(more)
+  upload_of([http("400"), folder])
+}
+
+fn kind_at(kind: Str, path: [Int]) -> Cause { Cause { kind, code: none, path } }
+fn http_at(code: Str, path: [Int]) -> Cause { Cause { kind: "http", code, path } }
+
+// A verdict that has its category's message.
+fn verdict(category: Category, can_retry: Bool, rule_index: Size?, take cause: Cause) -> Verdict {
+  Verdict { category, message: category.message, can_retry, cause, rule_index }
+}
+
+test "a part can be retryable when the whole isn't" {
+  expect classify(photos(), [0])
+    == Verdict { ..verdict(busy, true, 2, http_at("503", [0])), message: "photos is busy." }
+  expect classify(photos(), [1]) == verdict(rejected, false, 1, http_at("400", [1]))
+  expect classify(photos(), [2]) == verdict(busy, true, 3, kind_at("timeout", [2]))
+}
+
+test "the empty path gives the verdict on the whole" {
+  expect classify(photos(), []) == the_table().classify(photos())
+  expect classify(photos(), [])
+    == Verdict { ..verdict(busy, false, 2, http_at("503", [0])), message: "photos is busy." }
+}
+
+const stray_paths: List<List<Int>> = [[3], [-1], [0, 0], [Int.max_value()], [Int.min_value()]]
+
+test "a path that leads to no error gives no verdict" {
+  expect classify(photos(), each(stray_paths)) is none
+}
+
+test "a timeout beneath a payment isn't safe to retry, even when it's asked about alone" {
+  payment = chain_of(["payment", "timeout"]).with_public("order", "17")
+  batch = batch_of([Error("timeout"), payment])
+  expect classify(batch, [0]) == verdict(busy, true, 3, kind_at("timeout", [0]))
+
+  paths: List<List<Int>> = [[1], [1, 0]]
+  path = each(paths)
+  unpaid = verdict(unsure, false, 0, kind_at("timeout", [1, 0]))
+  expect classify(batch, path) == Verdict { ..unpaid, message: "Check order 17." }
+
+  private = batch_of([Error("timeout"), payment.with_private("order", "17")])
+  expect classify(private, path) == unpaid
+}
+
+test "a part that's a bundle is as bad as its worst branch" {
+  expect classify(upload_with_folder([]), [1]) == verdict(busy, true, 2, http_at("503", [1, 1]))
+
+  corrupt = upload_with_folder([Error("corrupt")])
+  expect classify(corrupt, [1]) == verdict(bug, false, none, kind_at("corrupt", [1, 2]))
+  expect classify(each(upload_with_folder([]), corrupt), [1, 0])
+    == verdict(busy, true, 3, kind_at("timeout", [1, 0]))
+}
+
+test "a part's cause may be one of its wrappers" {
+  batch = batch_of([http("400"), chain_of(["import", "disk"])])
+  expect classify(batch, [1, 0]) == verdict(rejected, false, 4, kind_at("import", [1]))
+  expect classify(Error("import").caused_by_all([Error("disk"), Error("disk")]), [1])
+    == verdict(rejected, false, 4, kind_at("import", []))
+}
+
+test "an opaque part gets a verdict, but no path beneath it does, whatever is there" {
+  vendor = each(http("503"), http("503").caused_by(each(http("400"), Error("timeout"))))
+  upload = upload_of([http("400"), vendor.as_opaque()])
+  expect classify(upload, [1]) == verdict(busy, true, 2, http_at("503", [1]))
+  expect classify(upload, [1, 0]) is none
+  expect classify(upload.as_opaque(), [1]) is none
+}

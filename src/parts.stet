@@ -11,6 +11,21 @@ pub fn Table.classify_part(self, error: Error, path: [Int]) -> Verdict? {
   verdict
 }
 
+// Gives the plan for the error at this path, after this many attempts at that part. Returns none
+// just when `classify_part` does.
+pub fn Table.plan_part(
+  self,
+  error: Error,
+  path: [Int],
+  attempts: Int,
+  time_left_ms: Int? = none,
+) -> Plan? uses nothing {
+  Outline { lines, requested_waits_ms } = try outline_of_part(error, path)
+  var plan = @plan_outline(lines, requested_waits_ms, max(attempts, 1), time_left_ms)
+  plan.cause.place_along(path)
+  plan
+}
+
 // A part's outline leaves out the errors beside its path, so a cause that's found there has 0 for
 // each position on the way to the part. This puts back the real ones. If the cause is a wrapper,
 // its path is shorter than the part's.

@@ -1,4 +1,4 @@
-import errortable { Category, Cause, Error, Rule, Table, Verdict }
+import errortable { Action, Category, Cause, Error, Plan, Rule, Table, Verdict }
 import ./storage { batch_of, chain_of }
 
 const rejected = Category { name: "rejected", severity: 1, message: "The request was rejected." }
@@ -28,6 +28,10 @@ const rules: List<Rule> = [
 
 fn the_table() -> Table { Table(rules, otherwise: bug) }
 fn classify(error: Error, path: [Int]) -> Verdict? { the_table().classify_part(error, path) }
+
+fn plan(error: Error, path: [Int], attempts: Int, time_left_ms: Int? = none) -> Plan? {
+  the_table().plan_part(error, path, attempts, time_left_ms)
+}
 
 fn http(code: Str) -> Error { Error("http", code) }
 fn upload_of(take causes: List<Error>) -> Error { Error("upload").caused_by_all(causes) }
@@ -104,4 +108,52 @@ test "an opaque part gets a verdict, but no path beneath it does, whatever is th
   expect classify(upload, [1]) == verdict(busy, true, 2, http_at("503", [1]))
   expect classify(upload, [1, 0]) is none
   expect classify(upload.as_opaque(), [1]) is none
+}
+
+fn by_rule(action: Action, rule_index: Size, take cause: Cause) -> Plan {
+  Plan { action, cause, rule_index }
+}
+
+test "each part has its own plan, for its own attempts" {
+  unavailable = http_at("503", [0])
+  expect plan(photos(), [0], each(1, 0, Int.min_value())) == by_rule(:retry(100), 2, unavailable)
+  expect plan(photos(), [0], 2) == by_rule(:retry(200), 2, unavailable)
+  expect plan(photos(), [0], 3) == by_rule(:out_of_attempts, 2, unavailable)
+  expect plan(photos(), [1], 1) == by_rule(:forbidden, 1, http_at("400", [1]))
+  expect plan(photos(), [2], 3) == by_rule(:retry(50), 3, kind_at("timeout", [2]))
+}
+
+test "the empty path gives the plan for the whole" {
+  expect the_table().plan_part(photos(), [], 1) == the_table().plan(photos(), 1)
+  expect plan(photos(), [], 1) == by_rule(:forbidden, 1, http_at("400", [1]))
+}
+
+test "a path that leads to no error gives no plan" {
+  expect plan(photos(), each(stray_paths), 1) is none
+}
+
+test "a part waits as long as its wrappers ask, but not as long as another item does" {
+  upload =
+    upload_of([http("503"), http("503").with_requested_wait(60_000)]).with_requested_wait(2_000)
+  expect plan(upload, [0], 1, 5_000) == by_rule(:retry(2_000), 2, http_at("503", [0]))
+  expect plan(upload, [1], 1, 5_000) == by_rule(:out_of_time(60_000), 2, http_at("503", [1]))
+
+  batch = batch_of([http("400"), upload]).with_requested_wait(3_000)
+  expect plan(batch, [1, 0], 1) == by_rule(:retry(3_000), 2, http_at("503", [1, 0]))
+}
+
+test "a part that's a bundle waits for its slowest branch" {
+  expect plan(upload_with_folder([]), [1], 1) == by_rule(:retry(100), 2, http_at("503", [1, 1]))
+}
+
+test "a part's plan may name one of its wrappers" {
+  batch = batch_of([http("400"), chain_of(["import", "timeout"]), chain_of(["import", "disk"])])
+  expect plan(batch, [2, 0], 1) == by_rule(:forbidden, 4, kind_at("import", [2]))
+}
+
+test "an opaque part gets a plan, but no path beneath it does" {
+  vendor = http("503").as_opaque().caused_by(Error("timeout").with_requested_wait(60_000))
+  upload = upload_of([http("400"), vendor])
+  expect plan(upload, [1], 1) == by_rule(:retry(100), 2, http_at("503", [1]))
+  expect plan(upload, [1, 0], 1) is none
 }

@@ -134,8 +134,13 @@ fn worst_of(verdicts: [Verdict], rules: [Rule]) -> Verdict {
   verdicts.sorted_by(v => (-v.category.severity, v.can_retry, v.rule_index else rules.size))[0]
 }
 
-fn plain_verdict(rules: [Rule], top: Error) -> Verdict {
-  verdicts = branch_paths(top).map(path => branch_verdict(rules, top, path))
+// The whole error's branches that go through the part at this path.
+fn paths_through(top: Error, part: [Int]) -> List<List<Int>> {
+  branch_paths(top).filter(path => path.first_items(part.size) == part)
+}
+
+fn plain_verdict(rules: [Rule], top: Error, part: [Int] = []) -> Verdict {
+  verdicts = paths_through(top, part).map(path => branch_verdict(rules, top, path))
   Verdict { ..worst_of(verdicts, rules), can_retry: verdicts.all(verdict => verdict.can_retry) }
 }
 
@@ -177,8 +182,8 @@ fn naming_worst(action: Action, responsible: [PlainBranch], rules: [Rule]) -> Pl
   Plan { action, cause: worst.cause, rule_index: worst.rule_index }
 }
 
-fn plain_plan(rules: [Rule], top: Error, attempts: Int, time_left: Int?) -> Plan {
-  branches = branch_paths(top).map(path => plain_branch(rules, top, path, max(attempts, 1)))
+fn plain_plan(rules: [Rule], top: Error, attempts: Int, time_left: Int?, part: [Int] = []) -> Plan {
+  branches = paths_through(top, part).map(path => plain_branch(rules, top, path, max(attempts, 1)))
   forbidding = branches.filter(branch => not branch.verdict.can_retry)
   if not forbidding.is_empty() { return naming_worst(:forbidden, forbidding, rules) }
 
@@ -212,6 +217,37 @@ test "every part of a plan agrees with the plain version" (seed: u64) {
     attempts = rng.below(8) - 1
     time_left: Int? = if rng.below(2) == 0 { rng.below(22) - 1 } else { none }
     expect table.plan(error, attempts, time_left) == plain_plan(rules, error, attempts, time_left)
+  }
+}
+
+// The path of every error, even beneath an opaque one, and those that just miss an error.
+fn paths_to_ask(error: Error) -> List<List<Int>> {
+  var paths: List<List<Int>> = [[], [-1], [error.causes.size]]
+  for position, cause in error.causes {
+    for path in paths_to_ask(cause) { paths.push([position] + path) }
+  }
+
+  paths
+}
+
+test "the verdict and the plan for each part agree with the plain version" (seed: u64) {
+  var rng = random.new(seed)
+  rules = random_rules_for_plans(edit rng)
+  table = Table(rules, otherwise: outage)
+  for _ in 0..5 {
+    error = random_error(edit rng, rng.below(6))
+    for part in paths_to_ask(error) {
+      attempts = rng.below(8) - 1
+      time_left: Int? = if rng.below(2) == 0 { rng.below(22) - 1 } else { none }
+      verdict = table.classify_part(error, part)
+      plan = table.plan_part(error, part, attempts, time_left)
+      if paths_through(error, part).is_empty() {
+        expect verdict is none and plan is none
+      } else {
+        expect verdict == plain_verdict(rules, error, part)
+        expect plan == plain_plan(rules, error, attempts, time_left, part)
+      }
+    }
   }
 }
 

@@ -116,6 +116,43 @@ fn with_retries<T>(table: Table, budget: Duration, attempt: fn(Int) -> T fails E
 }
 ```
 
+## Parts
+One 400 in a batch forbids retrying all of it, but you may still resend the other items. To ask about one *part* of a failure, give the whole error and the part's path, as you would to `cause_at`. Don't pull the part out and ask about it alone, since that loses its wrappers, and a timeout beneath a payment would look safe to retry.
+
+| Call | What it gives |
+|-|-|
+| `table.classify_part(error, path)` | The part's verdict, or none |
+| `table.plan_part(error, path, attempts, time_left_ms)` | Its plan, or none. `attempts` counts those made for that part, and the time left is optional. |
+
+- The answer is worked out as above, from just the branches that go through the part. So its causes and its wrappers count, with their public fields and the waits that they ask for, and nothing beside them does.
+- The `cause` may be one of the wrappers. Its path starts at the top of the whole error.
+- The empty path gives the answer for the whole.
+- A path that leads to no error gives none. So does one that goes beneath an opaque error, although `cause_at` would follow it. Ask about the opaque error itself.
+- The time depends on the rules, the part and its wrappers, including their public fields. It doesn't depend on the number of items beside them.
+
+Here's how to pick the items to resend, from a batch that has a cause for each item that failed. If the batch failed as a whole, and so has no such causes, use `plan`. demo/resend.stet is a whole program around this.
+
+```stet
+import local/errortable { Error, Table }
+
+// Each position is among the batch's causes. One wait is long enough for all of those items.
+data Resend { positions: List<Int> = [], wait_ms: Int = 0 }
+
+fn items_to_resend(table: Table, batch: Error, attempts: Int, time_left_ms: Int) -> Resend {
+  var resend = Resend {}
+  for position in 0..batch.causes.size {
+    plan = table.plan_part(batch, [position], attempts, time_left_ms) else continue
+    :retry(wait_ms) = plan.action else continue
+    resend.positions.push(position)
+    resend.wait_ms = max(resend.wait_ms, wait_ms)
+  }
+
+  resend
+}
+```
+
+If the batch is itself wrapped, still pass the top error, and put the batch's path before each position.
+
 ## What's proved
 These hold for every error and every list of rules. In src/proofs, laws.stet, calls.stet and plan_laws.stet have the laws that relate several calls, and the other claims are on the functions themselves.
 

@@ -1,0 +1,70 @@
+// Picks the files to send again, after an upload in which some of them failed.
+
+import errortable { Category, Error, Rule, Table }
+
+const rejected = Category { name: "rejected", severity: 1, message: "The file was rejected." }
+const busy = Category { name: "busy", severity: 2, message: "Storage is busy." }
+const unsure = Category { name: "unsure", severity: 3, message: "It may have been saved." }
+const bug = Category { name: "bug", severity: 4, message: "Something went wrong on our side." }
+
+fn upload_table() -> Table {
+  retried = Rule {
+    pattern: [],
+    category: busy,
+    can_retry: true,
+    attempt_limit: 3,
+    first_wait_ms: 100,
+  }
+
+  rules = [
+    // The commit may have gone through, so trying again could store the file twice.
+    Rule { pattern: [:kind("commit"), :kind("timeout")], category: unsure },
+    Rule { pattern: [:code("400")], category: rejected },
+    Rule { ..retried, pattern: [:kind("upload"), :code("503")] },
+    Rule { ..retried, pattern: [:kind("timeout")] },
+  ]
+
+  Table(rules, otherwise: bug)
+}
+
+// Each position is among the batch's causes. One wait is long enough for all of those items.
+data Resend { positions: List<Int> = [], wait_ms: Int = 0 }
+
+fn items_to_resend(table: Table, batch: Error, attempts: Int, time_left_ms: Int) -> Resend {
+  var resend = Resend {}
+  for position in 0..batch.causes.size {
+    // Passing just batch.causes[position] to `plan` would lose the batch's own kind and wait.
+    plan = table.plan_part(batch, [position], attempts, time_left_ms) else continue
+    :retry(wait_ms) = plan.action else continue
+    resend.positions.push(position)
+    resend.wait_ms = max(resend.wait_ms, wait_ms)
+  }
+
+  resend
+}
+
+// Files that were saved have no error, so each error says which file it's about.
+fn file_error(name: Str, take cause: Error) -> Error {
+  Error("file").with_private("name", name).caused_by(cause)
+}
+
+fn main() {
+  table = upload_table()
+  upload = Error("upload").caused_by_all([
+    file_error("cat.png", Error("http", "503")),
+    file_error("dog.exe", Error("http", "400")),
+    file_error("owl.png", Error("commit").caused_by(Error("timeout"))),
+    file_error("fox.png", Error("http", "503").with_requested_wait(250)),
+  ])
+
+  resend = items_to_resend(table, upload, attempts: 1, time_left_ms: 5_000)
+  for position, item in upload.causes {
+    name = item.private_field("name") else panic("each file's error has its name")
+    if resend.positions.has(position) {
+      Console.print("{name}: resend after {resend.wait_ms} ms")
+    } else {
+      verdict = table.classify_part(upload, [position]) else panic("the upload isn't opaque")
+      Console.print("{name}: {verdict.message}")
+    }
+  }
+}

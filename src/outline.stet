@@ -1,7 +1,7 @@
 // The part of an error that rules may see. Everything else in the package works from an outline,
 // which has no private fields and nothing from beneath an opaque error.
 
-part proofs/outline
+part proofs/outline, proofs/part_outline
 
 import ./errors { Error, error_at }
 
@@ -36,9 +36,24 @@ pub fn outline_of(top: Error) -> Outline {
 // none if the path leads nowhere, or beneath an opaque error, where even the number of causes is
 // hidden.
 pub fn outline_of_part(top: Error, path: [Int]) -> Outline? {
+  claim (result is not none) == is_visible(top, path)
+  claim if result is some(outline) {
+    identical(as_entries(outline.lines), part_entries(top, path))
+      and outline.requested_waits_ms == part_requests(top, path)
+  }
+
   var wrappers = List<Line>(), wait_ms = 0
   var error: read Error = top
   for depth, position in path {
+    spec passed = wrappers.map(line => line.face)
+
+    invariant wrappers.size == depth and identical(as_entries(wrappers), wrapper_entries(passed))
+    invariant identical(passed + wrappers_of(error, path[depth..]), wrappers_of(top, path))
+    invariant identical(error_at(error, path[depth..]), error_at(top, path))
+    invariant is_visible(error, path[depth..]) == is_visible(top, path)
+    invariant wait_ms >= 0
+    invariant max(wait_ms, longest_request(error, path[depth..])) == longest_request(top, path)
+
     if error.is_opaque { return none }
     wrappers.push(Line { face: Face.of(error), depth, ends_branch: false })
     wait_ms = max(wait_ms, error.requested_wait_ms else 0)
@@ -229,6 +244,40 @@ pub spec fn requests(error: Error, above: Int) -> [Int] {
   longest = max(above, error.requested_wait_ms else 0)
   if is_branch_end(error) { return [longest] }
   error.causes.flat_map(cause => requests(cause, longest))
+}
+
+// The whole error's branches that go through the part at this path.
+pub spec fn part_branches(top: Error, path: [Int]) -> [Branch] {
+  branches([], [], top).filter(branch => path.is_prefix_of(branch.path))
+}
+
+// The errors that a path passes before it reaches its end.
+pub spec fn wrappers_of(top: Error, path: [Int]) -> [Face] {
+  position = path.first() else return []
+  if not 0 <= position < top.causes.size { return [] }
+  [face_of(top)] + wrappers_of(top.causes[position], path[1..])
+}
+
+spec fn wrapper_entries(wrappers: [Face]) -> [Entry] {
+  face = wrappers.last() else return []
+  depth = wrappers.size - 1
+  wrapper_entries(wrappers[..depth]) + [Entry { face, depth, ends_branch: false }]
+}
+
+pub spec fn part_entries(top: Error, path: [Int]) -> [Entry] {
+  part = error_at(top, path) else return []
+  wrapper_entries(wrappers_of(top, path)) + entries(part, path.size)
+}
+
+pub spec fn part_requests(top: Error, path: [Int]) -> [Int] {
+  part = error_at(top, path) else return []
+  requests(part, longest_request(top, path))
+}
+
+// A path from a part's outline, with the part's real positions put back.
+pub spec fn placed(path: [Int], part_path: [Int]) -> [Int] {
+  shared = min(path.size, part_path.size)
+  part_path[..shared] + path[shared..]
 }
 
 spec fn entries_left(pending: [Visit]) -> [Entry] {

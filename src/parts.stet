@@ -5,9 +5,26 @@ part of tables
 // Gives the verdict on the error at this path, with its causes and its wrappers. Returns none if
 // the path leads to no error, or to one that's beneath an opaque error.
 pub fn Table.classify_part(self, error: Error, path: [Int]) -> Verdict? {
+  spec found = part_branches(error, path)
+
+  claim never panics
+  claim terminates
+  claim (result is not none) == is_visible(error, path)
+  claim if result is some(answer) { @is_verdict_for(found, answer) }
+
   outline = try outline_of_part(error, path)
+  proof part_outline_has_the_branches(error, path)
+  proof outline_rows_follow_branches(self, part_entries(error, path))
   var verdict = @classify_outline(outline.lines)
+  spec unplaced = verdict
   verdict.cause.place_along(path)
+  proof placing_keeps_a_verdict(
+    self,
+    outline_branches(part_entries(error, path)),
+    path,
+    unplaced,
+    verdict,
+  )
   verdict
 }
 
@@ -20,9 +37,27 @@ pub fn Table.plan_part(
   attempts: Int,
   time_left_ms: Int? = none,
 ) -> Plan? uses nothing {
+  claim never panics
+  claim terminates
+  claim (result is not none) == is_visible(error, path)
+  claim if result is some(answer) {
+    @is_plan_for(@part_needs(error, path, attempts), time_left_ms, answer)
+  }
+
   Outline { lines, requested_waits_ms } = try outline_of_part(error, path)
+  proof part_outline_has_the_branches(error, path)
   var plan = @plan_outline(lines, requested_waits_ms, max(attempts, 1), time_left_ms)
+  spec unplaced = plan
   plan.cause.place_along(path)
+  proof placing_keeps_a_plan(
+    self,
+    @listed_needs(outline_branches(as_entries(lines)), requested_waits_ms, max(attempts, 1)),
+    @part_needs(error, path, attempts),
+    path,
+    time_left_ms,
+    unplaced,
+    plan,
+  )
   plan
 }
 
@@ -30,5 +65,21 @@ pub fn Table.plan_part(
 // each position on the way to the part. This puts back the real ones. If the cause is a wrapper,
 // its path is shorter than the part's.
 fn Cause.place_along(edit self, part_path: [Int]) {
+  claim @path == placed(old @path, part_path) and @kind == old @kind and @code == old @code
+
   for depth in 0..min(@path.size, part_path.size) { @path[depth] = part_path[depth] }
+}
+
+// The claims are written in terms of these definitions, which are never compiled.
+
+// Whether every field of a verdict is right for these branches.
+spec fn Table.is_verdict_for(self, found: [Branch], verdict: Verdict) -> Bool {
+  @is_verdict_on(@rows_for(found), verdict)
+    and @winning_branch(found, verdict) is some(branch)
+    and @reports_on(branch, verdict)
+}
+
+spec fn Table.part_needs(self, error: Error, path: [Int], attempts: Int) -> [Need] {
+  part_branches(error, path)
+    .map(branch => @need_of(branch, longest_request(error, branch.path), max(attempts, 1)))
 }

@@ -1,6 +1,13 @@
 // A table of rules, which picks a rule for each branch of an error and combines the branches.
 
-part parts, plans, proofs/calls, proofs/laws, proofs/plan_laws, proofs/plans, proofs/tables
+part parts
+part plans
+part proofs/calls
+part proofs/laws
+part proofs/parts
+part proofs/plan_laws
+part proofs/plans
+part proofs/tables
 
 import ./errors { Error, error_at }
 import ./outline {
@@ -8,7 +15,8 @@ import ./outline {
   is_branch_of, is_visible, as_entries, branches, branches_of_causes, chain_down_to, entries,
   face_of, is_branch_end, is_outline, last_branch, last_chain, sizes_follow_depth, outline_branches,
   outline_has_the_branches, outline_of, outline_of_part, branches_are_only_added, longest_request,
-  requests, requests_follow_branches,
+  requests, requests_follow_branches, part_branches, part_entries, part_requests, placed,
+  placed_branches, part_outline_has_the_branches,
 }
 import ./patterns {
   Step, appears_in, covers, depths_of_match, describes, earliest_matches_suffice, hides,

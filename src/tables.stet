@@ -4,6 +4,7 @@ part parts
 part plans
 part proofs/calls
 part proofs/laws
+part proofs/part_laws
 part proofs/parts
 part proofs/plan_laws
 part proofs/plans
@@ -16,7 +17,7 @@ import ./outline {
   face_of, is_branch_end, is_outline, last_branch, last_chain, sizes_follow_depth, outline_branches,
   outline_has_the_branches, outline_of, outline_of_part, branches_are_only_added, longest_request,
   requests, requests_follow_branches, part_branches, part_entries, part_requests, placed,
-  placed_branches, part_outline_has_the_branches,
+  placed_branches, part_outline_has_the_branches, part_has_its_own_branches, wrappers_of,
 }
 import ./patterns {
   Step, appears_in, covers, depths_of_match, describes, earliest_matches_suffice, hides,

@@ -255,3 +255,90 @@ proof fn part_verdicts_agree(a: Table, b: Table, error: Error, path: [Int]) {
     prove a.winning_row(by_a) == b.winning_row(by_b)
   }
 }
+
+// Whether the part of `wrapped` at `longer` is that of `plain` at `path`, with any number of
+// unmentioned wrappers added above it and within it.
+spec fn Table.wraps_part(self, plain: Error, path: [Int], wrapped: Error, longer: [Int]) -> Bool {
+  decreases longer.size
+
+  position = longer.first() else return path.size == 0 and @adds_wrappers(plain, wrapped)
+  if wrapped.is_opaque or not 0 <= position < wrapped.causes.size { return false }
+
+  inner = wrapped.causes[position]
+  if @is_unmentioned_wrapper(wrapped) and @wraps_part(plain, path, inner, longer[1..]) {
+    return true
+  }
+
+  plain.kind == wrapped.kind
+    and plain.code == wrapped.code
+    and not plain.is_opaque
+    and path.size > 0
+    and 0 <= path[0] < plain.causes.size
+    and @wraps_part(plain.causes[path[0]], path[1..], inner, longer[1..])
+}
+
+// Wrappers that no rule mentions change neither a part's category nor its decision.
+pub proof fn wrappers_change_no_part(
+  table: Table,
+  plain: Error,
+  path: [Int],
+  wrapped: Error,
+  longer: [Int],
+) {
+  require table.wraps_part(plain, path, wrapped, longer)
+
+  claim table.classify_part(plain, path) is some(before)
+    and table.classify_part(wrapped, longer) is some(after)
+    and before.category == after.category
+    and before.can_retry == after.can_retry
+
+  part_rows_agree(table, [], plain, path, [], wrapped, longer)
+  rows_follow_a_part(table, plain, path)
+  rows_follow_a_part(table, wrapped, longer)
+}
+
+spec fn Table.part_rows(self, above: [Face], top: Error, path: [Int]) -> [Int] {
+  part = error_at(top, path) else return []
+  @branch_rows(above + wrappers_of(top, path), part)
+}
+
+proof fn rows_follow_a_part(table: Table, top: Error, path: [Int]) {
+  require is_visible(top, path)
+
+  claim table.rows_for(part_branches(top, path)) == table.part_rows([], top, path)
+
+  part_has_its_own_branches(top, path)
+  if error_at(top, path) is some(part) {
+    rows_follow_branches(table, wrappers_of(top, path), path, part)
+  }
+}
+
+proof fn part_rows_agree(
+  table: Table,
+  above_plain: [Face],
+  plain: Error,
+  path: [Int],
+  above_wrapped: [Face],
+  wrapped: Error,
+  longer: [Int],
+) {
+  require table.wraps_part(plain, path, wrapped, longer), table.is_level(above_plain, above_wrapped)
+  decreases longer.size
+
+  claim is_visible(plain, path) and is_visible(wrapped, longer)
+  claim table.part_rows(above_plain, plain, path) == table.part_rows(above_wrapped, wrapped, longer)
+
+  if longer.size == 0 {
+    branch_rows_agree(table, above_plain, plain, above_wrapped, wrapped)
+  } else {
+    inner = wrapped.causes[longer[0]]
+    wrapped_chain = above_wrapped + [face_of(wrapped)]
+    if table.is_unmentioned_wrapper(wrapped) and table.wraps_part(plain, path, inner, longer[1..]) {
+      part_rows_agree(table, above_plain, plain, path, wrapped_chain, inner, longer[1..])
+    } else {
+      plain_chain = above_plain + [face_of(plain)]
+      cause = plain.causes[path[0]]
+      part_rows_agree(table, plain_chain, cause, path[1..], wrapped_chain, inner, longer[1..])
+    }
+  }
+}

@@ -139,9 +139,6 @@ pub proof fn the_empty_path_is_the_whole(
   claim table.classify_part(error, []) == table.classify(error)
   claim table.plan_part(error, [], attempts, time_left_ms)
     == table.plan(error, attempts, time_left_ms)
-
-  prove identical(part_entries(error, []), entries(error, 0))
-  prove part_requests(error, []) == requests(error, 0)
 }
 
 // A part's plan is forbidden exactly when its verdict doesn't allow a retry.

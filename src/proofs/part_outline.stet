@@ -24,8 +24,10 @@ pub proof fn part_outline_has_the_branches(top: Error, path: [Int]) {
     start = path_after(path_down_to(before), path.size, 0)
     if path.size > 0 { wrappers_make_one_chain(wrappers) }
     error_adds_its_branches(before, wrappers, start, part)
-    branches_move_together(wrappers, start, part, path)
+
+    // In the outline the part is at `start`, and placing its branches moves it to its real path.
     prove placed(start, path) == path
+    branches_move_together(wrappers, start, part, path)
     every_error_has_a_branch(wrappers, path, part)
     error_has_its_requests(top, wrappers, path, part, longest_request(top, path))
   }
@@ -42,7 +44,6 @@ proof fn wrappers_make_one_chain(wrappers: [Face]) {
   claim path_down_to(outline).size == wrappers.size - 1 and outline_branches(outline).size == 0
 
   if wrappers.size > 1 { wrappers_make_one_chain(wrappers[..wrappers.size - 1]) }
-  sizes_follow_depth(outline)
 }
 
 proof fn branches_move_together(above: [Face], path: [Int], error: Error, part_path: [Int]) {
@@ -110,13 +111,8 @@ proof fn one_way_leads_to_a_part(above: [Face], path: [Int], error: Error, rest:
 
   if rest.first() is some(position) {
     faces = above + [face_of(error)]
-    prove path + rest == path + [position] + rest[1..]
     one_way_leads_to_a_part(faces, path + [position], error.causes[position], rest[1..])
     other_causes_lead_elsewhere(faces, path, error.causes, error.causes.size, rest)
-    prove identical(
-      above + wrappers_of(error, rest),
-      faces + wrappers_of(error.causes[position], rest[1..]),
-    )
   } else {
     branches_are_real(above, path, error)
   }
@@ -145,7 +141,6 @@ proof fn other_causes_lead_elsewhere(
     last = branches(above, path + [count - 1], causes[count - 1])
     if count - 1 != rest[0] {
       branches_are_real(above, path + [count - 1], causes[count - 1])
-      prove every branch in last { branch.path.get(path.size) == count - 1 }
       prove every branch in last { not (path + rest).is_prefix_of(branch.path) }
       prove passing(last, path + rest).size == 0
     }

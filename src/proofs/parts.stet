@@ -9,18 +9,6 @@ spec fn is_placed(before: Cause, path: [Int], after: Cause) -> Bool {
     and after.path == placed(before.path, path)
 }
 
-proof fn placing_keeps_a_cause(
-  table: Table,
-  branch: Branch,
-  path: [Int],
-  before: Cause,
-  after: Cause,
-) {
-  require table.is_cause_on(branch, before), is_placed(before, path, after)
-
-  claim table.is_cause_on(Branch { faces: branch.faces, path: placed(branch.path, path) }, after)
-}
-
 proof fn placing_keeps_a_verdict(
   table: Table,
   found: [Branch],
@@ -34,10 +22,6 @@ proof fn placing_keeps_a_verdict(
   claim table.is_verdict_for(placed_branches(found, path), after)
 
   prove table.rows_for(placed_branches(found, path)) == table.rows_for(found)
-
-  if table.winning_branch(found, before) is some(branch) {
-    placing_keeps_a_cause(table, branch, path, before.cause, after.cause)
-  }
 }
 
 proof fn placing_keeps_a_plan(
@@ -60,15 +44,4 @@ proof fn placing_keeps_a_plan(
   }
 
   claim table.is_plan_for(real, time_left_ms, after)
-
-  prove calls_for(real, time_left_ms, after.action)
-  prove every i in 0..needs.size {
-    if table.is_to_be_named(needs, before.action, i) and table.names(before, needs[i]) {
-      table.is_to_be_named(real, after.action, i) and table.names(after, real[i])
-    }
-  } by {
-    if table.names(before, needs[i]) {
-      placing_keeps_a_cause(table, needs[i].branch, path, before.cause, after.cause)
-    }
-  }
 }

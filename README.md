@@ -154,7 +154,7 @@ fn items_to_resend(table: Table, batch: Error, attempts: Int, time_left_ms: Int)
 If the batch is itself wrapped, still pass the top error, and put the batch's path before each position.
 
 ## What's proved
-These hold for every error and every list of rules. In src/proofs, laws.stet, calls.stet and plan_laws.stet have the laws that relate several calls, and the other claims are on the functions themselves.
+These hold for every error and every list of rules. In src/proofs, laws.stet, calls.stet, plan_laws.stet and part_laws.stet have the laws that relate several calls, and the other claims are on the functions themselves.
 
 **Building an error**
 - Each call sets just what it says, and leaves the rest of the error alone, including the order of its other public fields. So only `with_public` makes a field public, and only the one that it names, no call takes opacity away, and nothing moves up from a cause.
@@ -183,20 +183,32 @@ These hold for every error and every list of rules. In src/proofs, laws.stet, ca
 - It's forbidden exactly when the verdict doesn't allow a retry.
 - Whatever is beneath an opaque error has no effect on any part of a plan. That stays true whatever calls come later, and however the error is wrapped or bundled.
 
+**A part**
+- It gets a verdict and a plan exactly when its path leads to an error that isn't beneath an opaque one. The empty path gives the whole's.
+- Every field of those is chosen as for a whole error, but from just the whole's branches that go through the part.
+- It's only retried if each of those branches, wrappers included, matches one of your rules, and that rule allows a retry. For a plan, the rule also hasn't reached its limit, and the wait is at least the rule's, never negative, and less than any time left that you gave.
+- Its wait is never less than was asked for by one of its wrappers, by itself, or by one of its causes that isn't beneath an opaque error.
+- Its plan is forbidden exactly when its verdict doesn't allow a retry.
+- Whatever is beside it, or beside its wrappers, has no effect on either answer, so long as it stays at the same path.
+- `cause_at` finds its verdict's cause from the top of the whole error. That's a wrapper of the part, the part itself or an error beneath it.
+- Private fields, and whatever is beneath an opaque error, have no effect on either answer, or on whether there is one. Limits and waits have none on its verdict.
+- Adding wrappers above it or within it changes neither its category nor its decision, if they aren't opaque and no step of any rule matches them.
+
 ## Where the proofs stop
 - They assume that memory doesn't run out, and that Stet's standard library meets its own claims.
 - They can't tell whether what you marked public is safe to show. That goes for your rules' and categories' messages too.
 - If a table has several faults, they don't say which one is reported.
-- `stet add` reports one loop that may not terminate, because it doesn't try a package's claims. That's the loop in `outline_of`, which is proved to end. To have your own build prove it, write `must terminate` in your program, or run `stet prove deps`.
+- `stet add` reports one loop that may not terminate, because it doesn't try a package's claims. That's the loop in `outline_beneath`, which is proved to end. To have your own build prove it, write `must terminate` in your program, or run `stet prove deps`.
 
 None of the rules above relies on a check at run time.
 
 ## What's only tested
 - Time and memory. Errors that are a million deep and a million wide are classified and planned for with 100 rules, which takes about 2 s each and 550 MB.
+- That a part's time doesn't grow with the items beside it. With five rules, a plan and a verdict for each of 100,000 items take about 0.15 s in all, and those for a part that's a million deep take about 0.7 s.
 - The defaults: a rule forbids a retry and has no message, limit or wait, an error has no code, and a plan has no limit on time, unless you say otherwise.
 - That your code can't change an error except by the calls above, or print or encode its private fields by accident.
-- The wording of a `TableError`, and the demos, including the retry loop above.
+- The wording of a `TableError`, and the demos, including the retry loop and the picking of items above.
 
 Two times grow with the square of a size, and were only measured by hand. Building a table takes about 0.5 s for 10,000 rules, and 16 s for 50,000. Making each of an error's public fields private takes about 0.6 s for 10,000 fields.
 
-The tests also check the proved rules a second way, in case a claim is wrong. Whole verdicts and plans are compared with a slow, plain version on random errors and tables, and the calls that build an error are compared with a plain record.
+The tests also check the proved rules a second way, in case a claim is wrong. Verdicts and plans, for whole errors and for each of their parts, are compared with a slow, plain version on random errors and tables, and the calls that build an error are compared with a plain record.

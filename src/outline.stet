@@ -28,6 +28,7 @@ type Visit { error: read Error, depth: Size, wait_above_ms: Int }
 pub fn outline_of(top: Error) -> Outline {
   claim identical(as_entries(result.lines), entries(top, 0))
   claim result.requested_waits_ms == requests(top, 0)
+  claim terminates
 
   outline_beneath([], 0, top)
 }

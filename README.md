@@ -154,49 +154,54 @@ fn items_to_resend(table: Table, batch: Error, attempts: Int, time_left_ms: Int)
 If the batch is itself wrapped, still pass the top error, and put the batch's path before each position.
 
 ## What's proved
-These hold for every error and every list of rules. In src/proofs, laws.stet, calls.stet, plan_laws.stet and part_laws.stet have the laws that relate several calls, and the other claims are on the functions themselves.
+These hold for every error and every list of rules. A rule *mentions* an error if any of its steps matches that error. In src/proofs, laws.stet, calls.stet, plan_laws.stet and part_laws.stet have the laws that relate several calls, and the other claims are on the functions themselves.
 
 **Building an error**
-- Each call sets just what it says, and leaves the rest of the error alone, including the order of its other public fields. So only `with_public` makes a field public, and only the one that it names, no call takes opacity away, and nothing moves up from a cause.
+- Each call sets just what it says, and leaves the rest of the error alone, including the order of its other public fields. Setting a field replaces any field of that name, whether that was public or private.
+- A field only becomes public if you name it in `with_public`. No call takes opacity away, and nothing moves up from a cause.
 
 **Building a table**
-- A table is accepted exactly when it has none of the four faults above, and a refusal names one that's really there. A rule counts as hidden just when one earlier rule matches every chain that it does.
+- A table is accepted exactly when it has none of the four faults under "Rules", and a refusal names one that's really there.
+- A rule is refused as unreachable only if one earlier rule matches every branch that it could.
 - The table has your rules in your order, each with its own pattern, category, decision, message, limit and waits.
 
 **A verdict**
 - Every error gets one. No call in the package panics, overflows the stack or loops forever.
 - Each branch gets the first rule that matches it, and the verdict has the category of the most severe of those rules, with ties broken as above.
 - A retry is allowed exactly when every branch's rule allows it, and never if a branch matches no rule.
-- A bundle is never less severe, or easier to retry, than it would be with just one of its causes. One that isn't opaque, and that no rule mentions, can be retried exactly when each of its causes could be alone.
-- The cause is the error on the winning branch that took the rule's last step, or the end of that branch if there are no steps. `cause_at` finds it by its path, which never passes through an opaque error.
-- The message is the winning rule's, filled from the public fields of the errors that it matched on that branch, innermost first. If the rule has none, or a field isn't there, it's the category's.
+- A bundle is never less severe, or easier to retry, than it would be with just one of its causes.
+- If a bundle isn't opaque and no rule mentions it, it can be retried exactly when each of its causes could be alone.
+- The cause is on the branch that gave the category. It's the error that matched the rule's last step, or the end of the branch if there are no steps. `cause_at` finds it by its path, which never passes through an opaque error.
+- The message is that rule's, filled from the public fields of the errors that it matched on that branch, innermost first. If the rule has none, or a field isn't there, it's the category's.
 - Private fields, and whatever is beneath an opaque error, have no effect on any part of a verdict, including its message. That stays true whatever calls come later, and however the error is wrapped or bundled.
-- Adding wrappers, at any depths, changes neither the category nor the decision, if they aren't opaque and no step of any rule matches them.
+- Adding wrappers, at any depths, changes neither the category nor `can_retry`, if they aren't opaque and no rule mentions them.
 - No part of a verdict depends on the rules' limits and waits, or on the waits that errors ask for.
 
 **A plan**
 - Every error gets one, for any number of attempts and any time left. Planning uses no port, so it can't sleep, read a clock or draw a random number.
 - The action is the first of the four that applies. Its wait is exactly the longest of the branches' waits, with the doubling worked out as if numbers had no limit.
 - It has the cause and the rule of the most severe branch that's responsible, with ties broken as for a verdict.
-- It's only a retry if each branch matches one of your rules, and that rule allows a retry and hasn't reached its limit. The wait is then at least each of those rules' waits, never negative, and less than any time left that you gave.
+- It's only a retry if each branch matches one of your rules, and the first one that it matches allows a retry and hasn't reached its limit. The wait is then at least each of those rules' waits, never negative, and less than any time left that you gave.
 - Its wait is never less than an error asked for, wherever that error is, unless it's beneath an opaque one.
 - It's forbidden exactly when the verdict doesn't allow a retry.
 - Whatever is beneath an opaque error has no effect on any part of a plan. That stays true whatever calls come later, and however the error is wrapped or bundled.
 
 **A part**
 - It gets a verdict and a plan exactly when its path leads to an error that isn't beneath an opaque one. The empty path gives the whole's.
-- Every field of those is chosen as for a whole error, but from just the whole's branches that go through the part.
-- It's only retried if each of those branches, wrappers included, matches one of your rules, and that rule allows a retry. For a plan, the rule also hasn't reached its limit, and the wait is at least the rule's, never negative, and less than any time left that you gave.
+- Its verdict and plan are worked out as a whole error's are, but from just the branches that go through the part.
+- It's only retried if each of those branches, wrappers included, matches one of your rules, and the first one that it matches allows a retry.
+- Its plan is only a retry if none of those rules has reached its limit. The wait is then at least each of their waits, never negative, and less than any time left that you gave.
 - Its wait is never less than was asked for by one of its wrappers, by itself, or by one of its causes that isn't beneath an opaque error.
 - Its plan is forbidden exactly when its verdict doesn't allow a retry.
 - Whatever is beside it, or beside its wrappers, has no effect on either answer, so long as it stays at the same path.
 - `cause_at` finds its verdict's cause from the top of the whole error. That's a wrapper of the part, the part itself or an error beneath it.
-- Private fields, and whatever is beneath an opaque error, have no effect on either answer, or on whether there is one. Limits and waits have none on its verdict.
-- Adding wrappers above it or within it changes neither its category nor its decision, if they aren't opaque and no step of any rule matches them.
+- Private fields, and whatever is beneath an opaque error, have no effect on either answer, or on whether there is one. Limits and waits have no effect on its verdict.
+- Adding wrappers above it or within it changes neither its verdict's category nor its `can_retry`, if they aren't opaque and no rule mentions them.
 
 ## Where the proofs stop
 - They assume that memory doesn't run out, and that Stet's standard library meets its own claims.
 - They can't tell whether what you marked public is safe to show. That goes for your rules' and categories' messages too.
+- The rules on adding wrappers are about verdicts, and not plans. A new wrapper that asks for a wait can delay a retry, or turn it into `:out_of_time`.
 - If a table has several faults, they don't say which one is reported.
 - `stet add` reports one loop that may not terminate, because it doesn't try a package's claims. That's the loop in `outline_beneath`, which is proved to end. To have your own build prove it, write `must terminate` in your program, or run `stet prove deps`.
 
@@ -204,7 +209,7 @@ None of the rules above relies on a check at run time.
 
 ## What's only tested
 - Time and memory. Errors that are a million deep and a million wide are classified and planned for with 100 rules, which takes about 2 s each and 550 MB.
-- That a part's time doesn't grow with the items beside it. With five rules, a plan and a verdict for each of 100,000 items take about 0.15 s in all, and those for a part that's a million deep take about 0.7 s.
+- That a part's time doesn't grow with the items beside it. With five rules, a plan and a verdict for each of 100,000 items take about 0.15 s in all, and those for a part that's a million deep take about 0.7 s. That doesn't hold if the batch's public fields grow with its items: with one that lists 100,000 file names, a plan for each item took about 50 s in all. Make such a field private.
 - The defaults: a rule forbids a retry and has no message, limit or wait, an error has no code, and a plan has no limit on time, unless you say otherwise.
 - That your code can't change an error except by the calls above, or print or encode its private fields by accident.
 - The wording of a `TableError`, and the demos, including the retry loop and the picking of items above.

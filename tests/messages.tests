@@ -24,6 +24,26 @@ test "a message is filled from the errors that the rule matched, innermost first
   expect message_for(write_of("a.txt").caused_by(timeout)) == "b.txt is slow."
 }
 
+test "each earlier step takes the nearest error above the one that the next step took" {
+  rule = Rule {
+    pattern: [:kind("account"), :kind("payment"), :kind("timeout")],
+    category: outage,
+    message: `{name}: check order {order}.`,
+  }
+
+  wrappers = [
+    Error("account").with_public("name", "A"),
+    Error("payment").with_public("order", "1"),
+    Error("account").with_public("name", "B"),
+    Error("payment").with_public("order", "2"),
+    Error("account").with_public("name", "C"),
+  ]
+
+  var error = Error("timeout")
+  for wrapper in reverse wrappers { error = wrapper.caused_by(error) }
+  expect Table([rule], otherwise: unknown).classify(error).message == "B: check order 2."
+}
+
 test "a private field is treated just as a missing one" {
   write = each(Error("write"), Error("write").with_private("file", "secret.txt"))
   expect message_for(write.caused_by(Error("timeout"))) == outage.message

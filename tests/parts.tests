@@ -86,6 +86,38 @@ test "a timeout beneath a payment isn't safe to retry, even when it's asked abou
   expect classify(private, path) == unpaid
 }
 
+fn payment_for(order: Str) -> Error { Error("payment").with_public("order", order) }
+fn timed_out(take error: Error) -> Error { error.caused_by(Error("timeout")) }
+
+test "the message for a payment inside another names its own order" {
+  outer = each(payment_for("16"), Error("payment"))
+  payments = outer.caused_by_all([timed_out(payment_for("17")), timed_out(payment_for("18"))])
+  second = verdict(unsure, false, 0, kind_at("timeout", [1, 0]))
+  expect classify(payments, [1]) == Verdict { ..second, message: "Check order 18." }
+
+  first = verdict(unsure, false, 0, kind_at("timeout", [0, 0]))
+  expect classify(payments, [0]) == Verdict { ..first, message: "Check order 17." }
+  expect the_table().classify(payments) == Verdict { ..first, message: "Check order 17." }
+}
+
+test "a payment with no public order isn't given that of the payment around it" {
+  inner = each(Error("payment"), Error("payment").with_private("order", "18"))
+  payments = payment_for("16").caused_by(timed_out(inner))
+  expect the_table().classify(payments).message == unsure.message
+}
+
+test "a nearer error that doesn't fit the step doesn't give its order" {
+  proxy = timed_out(Error("proxy").with_public("order", "99"))
+  payments = payment_for("16").caused_by(payment_for("18").caused_by(proxy))
+  expect the_table().classify(payments).message == "Check order 18."
+}
+
+test "a payment beneath the cause doesn't give its order" {
+  payments = payment_for("16").caused_by(Error("timeout").caused_by(timed_out(payment_for("18"))))
+  outer = verdict(unsure, false, 0, kind_at("timeout", [0]))
+  expect the_table().classify(payments) == Verdict { ..outer, message: "Check order 16." }
+}
+
 test "a part that's a bundle is as bad as its worst branch" {
   expect classify(upload_with_folder([]), [1]) == verdict(busy, true, 2, http_at("503", [1, 1]))
 

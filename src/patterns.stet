@@ -51,7 +51,8 @@ pub fn matches_by_line(pattern: [Step], lines: [Line]) -> List<Bool> {
 // that fit. An empty pattern matches the chain's last error. The pattern has to match.
 pub fn matched_depths(pattern: [Step], chain: [Face]) -> List<Size> {
   proved require chain.size > 0 and appears_in(pattern, chain)
-  claim result == depths_of_match(pattern, chain)
+  claim result.last() == depth_of_cause(pattern, chain)
+  claim result.size > 0 and every depth in result { depth < chain.size }
 
   if pattern.is_empty() { return [chain.size - 1] }
 
@@ -151,11 +152,27 @@ spec fn depths_found(pattern: [Step], chain: [Face]) -> [Int] {
   }
 }
 
-// The depths of the errors that a rule's message and cause come from.
-pub spec fn depths_of_match(pattern: [Step], chain: [Face]) -> [Int] {
-  claim every depth in result { 0 <= depth < chain.size }
+// The depth of a verdict's cause, which is the outermost error that the last step can take.
+pub spec fn depth_of_cause(pattern: [Step], chain: [Face]) -> Int? {
+  claim if result is some(depth) { 0 <= depth < chain.size }
 
-  if pattern.size == 0 and chain.size > 0 { [chain.size - 1] } else { depths_found(pattern, chain) }
+  if pattern.size == 0 and chain.size > 0 { return chain.size - 1 }
+  depths_found(pattern, chain).last()
+}
+
+// The errors whose public fields a message may show, outermost first. The last is the cause.
+pub spec fn errors_for_message(pattern: [Step], chain: [Face]) -> [Face] {
+  depth = depth_of_cause(pattern, chain) else return []
+  nearest_fits(pattern[..max(pattern.size - 1, 0)], chain[..depth]) + [chain[depth]]
+}
+
+// Working outward, each step takes the nearest error that fits, above the one that the next took.
+pub spec fn nearest_fits(steps: [Step], chain: [Face]) -> [Face] {
+  decreases chain.size
+
+  step = steps.last() else return []
+  depth = chain.find_last_where(face => describes(step, face)) else return []
+  nearest_fits(steps[..steps.size - 1], chain[..depth]) + [chain[depth]]
 }
 
 spec fn tracks(progress: [Size], pattern: [Step], chain: [Face]) -> Bool {
@@ -185,6 +202,39 @@ proof fn a_full_match_is_final(pattern: [Step], chain: [Face], count: Int) {
 
   if count < chain.size {
     a_full_match_is_final(pattern, chain[..chain.size - 1], count)
+  }
+}
+
+// The steps before the last can all be given errors above the cause.
+pub proof fn earlier_steps_fit_above_the_cause(pattern: [Step], chain: [Face]) {
+  require chain.size > 0, appears_in(pattern, chain)
+  decreases chain.size
+
+  claim depth_of_cause(pattern, chain) is some(depth)
+    and appears_in(pattern[..max(pattern.size - 1, 0)], chain[..depth])
+
+  above = chain[..chain.size - 1]
+  earliest_matches_suffice(pattern, chain, pattern.size)
+  earliest_matches_suffice(pattern, above, pattern.size)
+  if pattern.size > 0 and appears_in(pattern, above) {
+    earlier_steps_fit_above_the_cause(pattern, above)
+  }
+}
+
+// Steps that all fit in the inner part of a chain each take an error there.
+pub proof fn nearest_fits_stay_inside(steps: [Step], outer: [Face], inner: [Face]) {
+  require appears_in(steps, inner)
+  decreases inner.size
+
+  claim identical(nearest_fits(steps, outer + inner), nearest_fits(steps, inner))
+  claim nearest_fits(steps, inner).size == steps.size
+
+  if steps.last() is some(step) and inner.last() is some(face) {
+    left = if describes(step, face) { steps[..steps.size - 1] } else { steps }
+    above = inner[..inner.size - 1]
+    earliest_matches_suffice(steps, above, steps.size)
+    earliest_matches_suffice(steps, above, steps.size - 1)
+    nearest_fits_stay_inside(left, outer, above)
   }
 }
 

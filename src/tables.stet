@@ -20,8 +20,9 @@ import ./outline {
   placed_branches, part_outline_has_the_branches, part_has_its_own_branches, wrappers_of,
 }
 import ./patterns {
-  Step, appears_in, covers, depths_of_match, describes, earliest_matches_suffice, hides,
-  matched_depths, matches_by_line, steps_found,
+  Step, appears_in, covers, depth_of_cause, describes, earlier_steps_fit_above_the_cause,
+  earliest_matches_suffice, errors_for_message, hides, matched_depths, matches_by_line,
+  nearest_fits_stay_inside, steps_found,
 }
 import ./schedules { Schedule }
 import ./templates { Template, can_fill, filled_in, is_well_formed, tokens_in }
@@ -404,14 +405,13 @@ spec fn Table.rows_for(self, found: [Branch]) -> [Int] {
 // Whether a verdict's message and cause come from the errors that this branch's rule matches.
 spec fn Table.reports_on(self, branch: Branch, verdict: Verdict) -> Bool {
   row = @rows[@first_match(branch.faces, 0)]
-  depths = depths_of_match(row.pattern, branch.faces)
-  verdict.message == message_of(row, depths.map(each => branch.faces[each]))
+  verdict.message == message_of(row, errors_for_message(row.pattern, branch.faces))
     and @is_cause_on(branch, verdict.cause)
 }
 
 spec fn Table.is_cause_on(self, branch: Branch, cause: Cause) -> Bool {
   row = @rows[@first_match(branch.faces, 0)]
-  depth = depths_of_match(row.pattern, branch.faces).last() else return false
+  depth = depth_of_cause(row.pattern, branch.faces) else return false
   cause.kind == branch.faces[depth].kind
     and cause.code == branch.faces[depth].code
     and depth <= branch.path.size

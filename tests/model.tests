@@ -113,6 +113,13 @@ fn branch_verdict(rules: [Rule], top: Error, path: [Int]) -> Verdict {
   var depths = placement(rule.pattern, top, path, 0) else panic("the rule matches")
   if depths.is_empty() { depths.push(path.size) }
 
+  // The last step stays, and each earlier one moves to the nearest error that fits above the next.
+  for at in reverse 0..depths.size - 1 {
+    for depth in 0..depths[at + 1] {
+      if fits(rule.pattern[at], error_at(top, path[..depth])) { depths[at] = depth }
+    }
+  }
+
   var message = copy rule.category.message
   for depth in depths {
     error = error_at(top, path[..depth])

@@ -165,6 +165,7 @@ pub proof fn a_path_leads_along_its_branch(top: Error, faces: [Face], path: [Int
   decreases depth
 
   claim is_visible(top, path[..depth])
+  claim identical(wrappers_of(top, path[..depth]), faces[..depth])
   claim error_at(top, path[..depth]) is some(found)
     and identical(face_of(found), faces[depth])
     and is_branch_end(found) == (depth == path.size)

@@ -217,6 +217,45 @@ pub proof fn the_path_leads_to_a_parts_cause(table: Table, error: Error, path: [
   }
 }
 
+// If a part has the rule and the cause that it would have alone, then it has the same message too.
+// So a payment around it can neither replace its order nor supply one that it lacks.
+pub proof fn no_wrapper_speaks_for_a_part(table: Table, error: Error, path: [Int], part: Error) {
+  require is_visible(error, path), identical(error_at(error, path), part)
+
+  spec alone = table.classify(part)
+
+  claim if table.classify_part(error, path) is some(within)
+      and within.rule_index == alone.rule_index
+      and within.cause.path == path + alone.cause.path {
+    within.message == alone.message
+  }
+
+  part_has_its_own_branches(error, path)
+  branches_are_real(wrappers_of(error, path), path, part)
+  branches_are_real([], [], part)
+  if table.classify_part(error, path) is some(within)
+      and within.rule_index == alone.rule_index
+      and within.cause.path == path + alone.cause.path
+      and table.winning_branch(part_branches(error, path), within) is some(long)
+      and table.winning_branch(branches([], [], part), alone) is some(short) {
+    // The two branches may part beneath the cause, but have the same errors from the part to there.
+    depth = alone.cause.path.size
+    a_path_leads_along_its_branch(part, short.faces, short.path, depth)
+    a_path_leads_along_its_branch(part, long.faces[path.size..], long.path[path.size..], depth)
+    prove long.path[path.size..][..depth] == short.path[..depth]
+    prove identical(long.faces[path.size + depth], short.faces[depth])
+    prove identical(
+      long.faces[..path.size + depth],
+      wrappers_of(error, path) + short.faces[..depth],
+    )
+
+    pattern = table.rows[table.winning_row(alone)].pattern
+    earlier_steps_fit_above_the_cause(pattern, short.faces)
+    earlier = pattern[..max(pattern.size - 1, 0)]
+    nearest_fits_stay_inside(earlier, wrappers_of(error, path), short.faces[..depth])
+  }
+}
+
 // Two lists of rules that differ only in their limits and waits give a part the same verdict.
 pub proof fn limits_and_waits_change_no_parts_verdict(
   rules: [Rule],

@@ -14,11 +14,11 @@
 8. Limits and waits never change a verdict, so asking for a wait never makes anything retryable.
 9. Planning doesn't sleep, read a clock or add randomness. It can't fail, however large the numbers or the error.
 10. What went wrong with another item never changes a part's answer, and the time for that answer doesn't grow with the number of items beside it.
+11. A message only takes public fields from the errors that its rule's steps take. The last step takes the outermost error that completes a match, and each earlier one takes the nearest error that fits it, above the one that the following step took. If those lack a field, the message is the category's.
 
 ## Other rules
 - Kinds, codes and field names are compared exactly, so case matters, and an empty code isn't a missing one.
 - One error can match only one step of a pattern. To ask for a kind and a code on the same error, use `:kind_and_code`.
-- If a pattern fits a branch in several ways, each step takes the outermost error that fits.
 - An empty pattern counts as matching the last error of the branch, so its message can use that error's public fields.
 - A bundle with no causes is an ordinary error of its kind, and isn't retryable unless a rule says so.
 - A field that's set twice keeps the later value and the later marking.

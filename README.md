@@ -51,7 +51,9 @@ Each branch gets the first rule that matches it, so put specific rules before ge
 
 Take care with a rule that retries a wrapper, such as "retry any write". It decides for everything beneath the write, unless an earlier rule matches. And no earlier rule can match what an opaque error hides, so marking an error opaque can make a failure milder, or allow a retry that was forbidden.
 
-In a rule's `message`, `{name}` stands for a public field of one of the errors that the pattern matched, innermost first, and `{{` and `}}` stand for braces. If none of them has that public field, or the rule has no message, the category's message is used. A name is read exactly as it's written, spaces included, and a misspelled one isn't reported. Values are inserted as they are, so escape the message for wherever you show it.
+A pattern may fit a branch in several ways, but each step *takes* just one error. The last step takes the outermost error that completes a match, and that's the cause. Working outward from there, each earlier step takes the nearest error that fits it, above the one that the following step took. So if a payment for order 16 is caused by one for order 18, which timed out, `[:kind("payment"), :kind("timeout")]` takes payment 18 and the timeout.
+
+In a rule's `message`, `{name}` stands for a public field of one of the errors that the steps took, innermost first, and `{{` and `}}` stand for braces. If none of them has that public field, the category's message is used, even if an error that was passed over has it. So it is if the rule has no message. A name is read exactly as it's written, spaces included, and a misspelled one isn't reported. Values are inserted as they are, so escape the message for wherever you show it.
 
 A rule that allows a retry may also give these. All times are whole milliseconds.
 
@@ -172,7 +174,7 @@ These hold for every error and every list of rules. A rule *mentions* an error i
 - A bundle is never less severe, or easier to retry, than it would be with just one of its causes.
 - If a bundle isn't opaque and no rule mentions it, it can be retried exactly when each of its causes could be alone.
 - The cause is on the branch that gave the category. It's the error that matched the rule's last step, or the end of the branch if there are no steps. `cause_at` finds it by its path, which never passes through an opaque error.
-- The message is that rule's, filled from the public fields of the errors that it matched on that branch, innermost first. If the rule has none, or a field isn't there, it's the category's.
+- The message is that rule's, filled from the public fields of just the errors that its steps take on that branch, as "Rules" describes, innermost first. If the rule has none, or a field isn't there, it's the category's.
 - Private fields, and whatever is beneath an opaque error, have no effect on any part of a verdict, including its message. That stays true whatever calls come later, and however the error is wrapped or bundled.
 - Adding wrappers, at any depths, changes neither the category nor `can_retry`, if they aren't opaque and no rule mentions them.
 - No part of a verdict depends on the rules' limits and waits, or on the waits that errors ask for.
@@ -195,6 +197,7 @@ These hold for every error and every list of rules. A rule *mentions* an error i
 - Its plan is forbidden exactly when its verdict doesn't allow a retry.
 - Whatever is beside it, or beside its wrappers, has no effect on either answer, so long as it stays at the same path.
 - `cause_at` finds its verdict's cause from the top of the whole error. That's a wrapper of the part, the part itself or an error beneath it.
+- If its verdict has the rule and the cause that it would have without its wrappers, it has the same message too. So a wrapper can't then replace a field, or supply one that's missing.
 - Private fields, and whatever is beneath an opaque error, have no effect on either answer, or on whether there is one. Limits and waits have no effect on its verdict.
 - Adding wrappers above it or within it changes neither its verdict's category nor its `can_retry`, if they aren't opaque and no rule mentions them.
 

@@ -47,26 +47,53 @@ pub fn matches_by_line(pattern: [Step], lines: [Line]) -> List<Bool> {
   matches
 }
 
-// Returns the depths of the errors that a pattern matches in a chain, which are the outermost ones
-// that fit. An empty pattern matches the chain's last error. The pattern has to match.
-pub fn matched_depths(pattern: [Step], chain: [Face]) -> List<Size> {
+// Returns the depth of the outermost error in a chain that a pattern's last step can take. For an
+// empty pattern, it's that of the chain's last error. The pattern has to match.
+pub fn cause_depth(pattern: [Step], chain: [Face]) -> Size {
   proved require chain.size > 0 and appears_in(pattern, chain)
-  claim result.last() == depth_of_cause(pattern, chain)
-  claim result.size > 0 and every depth in result { depth < chain.size }
+  claim result == depth_of_cause(pattern, chain)
 
-  if pattern.is_empty() { return [chain.size - 1] }
+  if pattern.is_empty() { return chain.size - 1 }
 
   proof earliest_matches_suffice(pattern, chain, pattern.size)
-  var depths = List<Size>()
+  var matched = 0
   for depth, face in chain {
-    invariant depths == depths_found(pattern, chain[..depth]) and depths.size < pattern.size
+    invariant matched == steps_found(pattern, chain[..depth]) and matched < pattern.size
 
-    if pattern[depths.size].matches(face) { depths.push(depth) }
+    if pattern[matched].matches(face) { matched += 1 }
     proof a_full_match_is_final(pattern, chain, depth + 1)
-    if depths.size == pattern.size { return depths }
+    if matched == pattern.size { return depth }
   }
 
   never  // A rule is only picked for a chain that it matches.
+}
+
+// Returns the errors that a pattern's steps take, outermost first. The last step takes the cause,
+// and each earlier one takes the nearest error that fits, since one further out may be about
+// something else.
+pub fn matched_faces(pattern: [Step], chain: [Face]) -> List<Face> {
+  proved require chain.size > 0 and appears_in(pattern, chain)
+  claim identical(result, errors_for_message(pattern, chain))
+
+  var depth = cause_depth(pattern, chain)
+  var faces: List<Face> = [chain[depth]]
+  if pattern.is_empty() { return faces }
+
+  proof earlier_steps_fit_above_the_cause(pattern, chain)
+  proof nearest_fits_stay_inside(pattern[..pattern.size - 1], [], chain[..depth])
+  for at, step in reverse pattern[..pattern.size - 1] {
+    invariant depth < chain.size and nearest_fits(pattern[..at], chain[..depth]).size == at
+    invariant identical(
+      nearest_fits(pattern[..at], chain[..depth]) + faces.reversed(),
+      errors_for_message(pattern, chain),
+    )
+
+    depth = chain[..depth].find_last_where(face => step.matches(face)) else never
+    faces.push(chain[depth])
+  }
+
+  faces.reverse()
+  faces
 }
 
 // Returns true if `general` matches every chain that `specific` does.

@@ -20,9 +20,9 @@ import ./outline {
   placed_branches, part_outline_has_the_branches, part_has_its_own_branches, wrappers_of,
 }
 import ./patterns {
-  Step, appears_in, covers, depth_of_cause, describes, earlier_steps_fit_above_the_cause,
-  earliest_matches_suffice, errors_for_message, hides, matched_depths, matches_by_line,
-  nearest_fits_stay_inside, steps_found,
+  Step, appears_in, cause_depth, covers, depth_of_cause, describes,
+  earlier_steps_fit_above_the_cause, earliest_matches_suffice, errors_for_message, hides,
+  matched_faces, matches_by_line, nearest_fits_stay_inside, steps_found,
 }
 import ./schedules { Schedule }
 import ./templates { Template, can_fill, filled_in, is_well_formed, tokens_in }
@@ -35,8 +35,9 @@ pub data Rule {
   pattern: List<Step>,
   category: Category,
   can_retry: Bool = false,
-  // Here {name} stands for a public field of an error that the pattern matched, innermost first. If
-  // none of them has it as a public field, the category's message is used instead.
+  // Here {name} stands for a public field of an error that a step took, innermost first. The last
+  // step takes the cause, and each earlier one the nearest error that fits above the next step's.
+  // If none of them has it as a public field, the category's message is used instead.
   message: Text? = none,
   // The rest is only for plans, and only for a rule that allows a retry. The limit counts the first
   // attempt.
@@ -252,15 +253,14 @@ fn Table.verdict_for(self, row_index: Size, lines: [Line], can_retry: Bool) -> V
   proof sizes_follow_depth(outline)
   row = @rows[row_index]
   chain = last_chain(lines)
-  depths = matched_depths(row.pattern, chain.faces)
-  matched = depths.map(depth => chain.faces[depth])
-  cause_depth = depths[depths.size - 1]
-  face = chain.faces[cause_depth]
+  matched = matched_faces(row.pattern, chain.faces)
+  depth = cause_depth(row.pattern, chain.faces)
+  face = chain.faces[depth]
   Verdict {
     category: row.category,
     message: row.template?.fill(matched) else row.category.message,
     can_retry,
-    cause: Cause { kind: face.kind, code: face.code, path: chain.path[..cause_depth] },
+    cause: Cause { kind: face.kind, code: face.code, path: chain.path[..depth] },
     rule_index: if row_index < @rows.size - 1 { row_index } else { none },
   }
 }

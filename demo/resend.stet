@@ -27,8 +27,16 @@ fn upload_table() -> Table {
   Table(rules, otherwise: bug)
 }
 
-// Each position is among the batch's causes. One wait is long enough for all of those items.
-data Resend { positions: List<Int> = [], wait_ms: Int = 0 }
+// Each position is among the batch's causes.
+data Resend {
+  // The items to resend now, and one wait that's long enough for all of them.
+  positions: List<Int> = [],
+  wait_ms: Int = 0,
+  // The items that are out of time, each with its own wait.
+  to_queue: List<LateItem> = [],
+}
+
+data LateItem { position: Int, wait_ms: Int }
 
 fn items_to_resend(table: Table, batch: Error, attempts: Int, time_left_ms: Int) -> Resend {
   var resend = Resend {}

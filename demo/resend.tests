@@ -33,3 +33,50 @@ test "nothing is picked once the attempts are used up, or from an opaque batch" 
   expect items_to_resend(upload_table(), busy_upload(), 3, 5_000) == Resend {}
   expect items_to_resend(upload_table(), busy_upload().as_opaque(), 1, 5_000) == Resend {}
 }
+
+type Trouble = unavailable | bad_request | timeout | slow_commit | corrupt
+data Failure { trouble: Trouble, requested_wait_ms: Int? }
+type Attempts = Int where 0 <= it <= 4
+
+fn Failure.error(self) -> Error {
+  error = match @trouble {
+    :unavailable => Error("http", "503")
+    :bad_request => Error("http", "400")
+    :timeout => Error("timeout")
+    :slow_commit => Error("commit").caused_by(Error("timeout"))
+    :corrupt => Error("corrupt")
+  }
+
+  if @requested_wait_ms is some(ms) { error.with_requested_wait(ms) } else { error }
+}
+
+test "each item that may be sent again is resent or queued just once, and no other is" (
+  failures: List<Failure>,
+  attempts: Attempts,
+  time_left_ms: Int,
+) {
+  table = upload_table()
+  batch = Error("upload").caused_by_all(failures.map(failure => failure.error()))
+  resend = items_to_resend(table, batch, attempts, time_left_ms)
+
+  var longest_wait_ms = 0
+  for position in 0..failures.size {
+    times_resent = resend.positions.count(resent => resent == position)
+    queued = resend.to_queue.filter(item => item.position == position)
+
+    // With no limit on time, the plan says whether the item may ever be sent again.
+    :retry(wait_ms) = (try table.plan_part(batch, [position], attempts)).action else {
+      expect times_resent == 0 and queued.is_empty()
+      continue
+    }
+
+    if wait_ms < time_left_ms {
+      expect times_resent == 1 and queued.is_empty()
+      longest_wait_ms = max(longest_wait_ms, wait_ms)
+    } else {
+      expect times_resent == 0 and queued == [LateItem { position, wait_ms }]
+    }
+  }
+
+  expect resend.wait_ms == longest_wait_ms
+}

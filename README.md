@@ -132,21 +132,35 @@ One 400 in a batch forbids retrying all of it, but you may still resend the othe
 - A path that leads to no error gives none. So does one that goes beneath an opaque error, although `cause_at` would follow it. Ask about the opaque error itself.
 - The time depends on the rules, the part and its wrappers, including their public fields. It doesn't depend on the number of items beside them.
 
-Here's how to pick the items to resend, from a batch that has a cause for each item that failed. If the batch failed as a whole, and so has no such causes, use `plan`. demo/resend.stet is a whole program around this.
+Here's how to pick the items to resend, from a batch that has a cause for each item that failed. An item that's out of time is listed apart, with its own wait, so that you can queue it without delaying the others. If the batch failed as a whole, and so has no such causes, use `plan`. demo/resend.stet is a whole program around this.
 
 ```stet
 import local/errortable { Error, Table }
 
-// Each position is among the batch's causes. One wait is long enough for all of those items.
-data Resend { positions: List<Int> = [], wait_ms: Int = 0 }
+// Each position is among the batch's causes.
+data Resend {
+  // The items to resend now, and one wait that's long enough for all of them.
+  positions: List<Int> = [],
+  wait_ms: Int = 0,
+  // The items that are out of time, each with its own wait.
+  to_queue: List<LateItem> = [],
+}
+
+data LateItem { position: Int, wait_ms: Int }
 
 fn items_to_resend(table: Table, batch: Error, attempts: Int, time_left_ms: Int) -> Resend {
   var resend = Resend {}
   for position in 0..batch.causes.size {
+    // Passing just batch.causes[position] to `plan` would lose the batch's own kind and wait.
     plan = table.plan_part(batch, [position], attempts, time_left_ms) else continue
-    :retry(wait_ms) = plan.action else continue
-    resend.positions.push(position)
-    resend.wait_ms = max(resend.wait_ms, wait_ms)
+    match plan.action {
+      :retry(wait_ms) => {
+        resend.positions.push(position)
+        resend.wait_ms = max(resend.wait_ms, wait_ms)
+      }
+      :out_of_time(wait_ms) => resend.to_queue.push(LateItem { position, wait_ms })
+      :out_of_attempts | :forbidden => {}
+    }
   }
 
   resend

@@ -43,9 +43,14 @@ fn items_to_resend(table: Table, batch: Error, attempts: Int, time_left_ms: Int)
   for position in 0..batch.causes.size {
     // Passing just batch.causes[position] to `plan` would lose the batch's own kind and wait.
     plan = table.plan_part(batch, [position], attempts, time_left_ms) else continue
-    :retry(wait_ms) = plan.action else continue
-    resend.positions.push(position)
-    resend.wait_ms = max(resend.wait_ms, wait_ms)
+    match plan.action {
+      :retry(wait_ms) => {
+        resend.positions.push(position)
+        resend.wait_ms = max(resend.wait_ms, wait_ms)
+      }
+      :out_of_time(wait_ms) => resend.to_queue.push(LateItem { position, wait_ms })
+      :out_of_attempts | :forbidden => {}
+    }
   }
 
   resend
@@ -63,13 +68,18 @@ fn main() {
     file_error("dog.exe", Error("http", "400")),
     file_error("owl.png", Error("commit").caused_by(Error("timeout"))),
     file_error("fox.png", Error("http", "503").with_requested_wait(250)),
+    file_error("elk.png", Error("http", "503").with_requested_wait(60_000)),
   ])
 
   resend = items_to_resend(table, upload, attempts: 1, time_left_ms: 5_000)
+  resent = Set.of(resend.positions)
+  queued = Map.of(resend.to_queue, item => (item.position, item.wait_ms))
   for position, item in upload.causes {
     name = item.private_field("name") else panic("each file's error has its name")
-    if resend.positions.has(position) {
+    if resent.has(position) {
       Console.print("{name}: resend after {resend.wait_ms} ms")
+    } else if queued.get(position) is some(wait_ms) {
+      Console.print("{name}: queue for after {wait_ms} ms")
     } else {
       verdict = table.classify_part(upload, [position]) else panic("the upload isn't opaque")
       Console.print("{name}: {verdict.message}")

@@ -1,4 +1,5 @@
 import system { FakeLog, FakeStdout }
+import ../tests/parts { the_table }
 
 test "the demo says what becomes of each file" {
   var stdout = FakeStdout.new()
@@ -9,6 +10,7 @@ test "the demo says what becomes of each file" {
     dog.exe: The file was rejected.
     owl.png: It may have been saved.
     fox.png: resend after 250 ms
+    elk.png: queue for after 60000 ms
 
     """
 }
@@ -18,15 +20,33 @@ fn busy_upload() -> Error {
   Error("upload").caused_by_all([unavailable.with_requested_wait(60_000), unavailable])
 }
 
-test "an item that's out of time is left out, and doesn't delay the others" {
-  expect items_to_resend(upload_table(), busy_upload(), 1, 5_000)
-    == Resend { positions: [1], wait_ms: 100 }
+test "an item that's out of time is queued, and doesn't delay the others" {
+  expect items_to_resend(upload_table(), busy_upload(), 1, 5_000) == Resend {
+    positions: [1],
+    wait_ms: 100,
+    to_queue: [LateItem { position: 0, wait_ms: 60_000 }],
+  }
 }
 
 test "an item that only has to wait isn't treated as a rejected one" {
   rejected_upload = Error("upload").caused_by_all([Error("http", "400"), Error("http", "503")])
   expect items_to_resend(upload_table(), busy_upload(), 1, 5_000)
     != items_to_resend(upload_table(), rejected_upload, 1, 5_000)
+}
+
+test "each queued item has its own wait, and one that's out of attempts isn't queued" {
+  upload = Error("upload").caused_by_all([
+    Error("http", "503"),
+    Error("http", "503").with_requested_wait(60_000),
+    Error("http", "400"),
+    Error("timeout").with_requested_wait(5_000),
+  ])
+
+  unavailable = LateItem { position: 1, wait_ms: 60_000 }
+  timeout = LateItem { position: 3, wait_ms: 5_000 }
+  expect items_to_resend(the_table(), upload, 1, 5_000)
+    == Resend { positions: [0], wait_ms: 100, to_queue: [unavailable, timeout] }
+  expect items_to_resend(the_table(), upload, 3, 5_000) == Resend { to_queue: [timeout] }
 }
 
 test "nothing is picked once the attempts are used up, or from an opaque batch" {

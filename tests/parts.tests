@@ -26,7 +26,7 @@ const rules: List<Rule> = [
   Rule { pattern: [:kind("import")], category: rejected },
 ]
 
-fn the_table() -> Table { Table(rules, otherwise: bug) }
+pub fn the_table() -> Table { Table(rules, otherwise: bug) }
 fn classify(error: Error, path: [Int]) -> Verdict? { the_table().classify_part(error, path) }
 
 fn plan(error: Error, path: [Int], attempts: Int, time_left_ms: Int? = none) -> Plan? {

@@ -54,6 +54,15 @@ test "nothing is picked once the attempts are used up, or from an opaque batch" 
   expect items_to_resend(upload_table(), busy_upload().as_opaque(), 1, 5_000) == Resend {}
 }
 
+test "a batch that failed as a whole isn't treated as one whose items were all rejected" {
+  unavailable = Error("http", "503")
+  batch =
+    each(Error("timeout").as_opaque().caused_by_all([unavailable, unavailable]), Error("timeout"))
+  rejected_upload = Error("upload").caused_by(Error("http", "400"))
+  expect items_to_resend(the_table(), batch, 1, 5_000)
+    != items_to_resend(the_table(), rejected_upload, 1, 5_000)
+}
+
 type Trouble = unavailable | bad_request | timeout | slow_commit | corrupt
 data Failure { trouble: Trouble, requested_wait_ms: Int? }
 type Attempts = Int where 0 <= it <= 4

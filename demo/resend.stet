@@ -1,6 +1,6 @@
 // Picks the files to send again, after an upload in which some of them failed.
 
-import errortable { Category, Error, Rule, Table }
+import errortable { Category, Error, Plan, Rule, Table }
 
 const rejected = Category { name: "rejected", severity: 1, message: "The file was rejected." }
 const busy = Category { name: "busy", severity: 2, message: "Storage is busy." }
@@ -27,8 +27,11 @@ fn upload_table() -> Table {
   Table(rules, otherwise: bug)
 }
 
+// A batch that's opaque, or has no causes, has to be handled as a whole, by its own plan.
+type Resend = whole(Plan) | items(Items)
+
 // Each position is among the batch's causes.
-data Resend {
+data Items {
   // The items to resend now, and one wait that's long enough for all of them.
   positions: List<Int> = [],
   wait_ms: Int = 0,
@@ -39,26 +42,42 @@ data Resend {
 data LateItem { position: Int, wait_ms: Int }
 
 fn items_to_resend(table: Table, batch: Error, attempts: Int, time_left_ms: Int) -> Resend {
-  var resend = Resend {}
+  var items = Items {}
   for position in 0..batch.causes.size {
     // Passing just batch.causes[position] to `plan` would lose the batch's own kind and wait.
     plan = table.plan_part(batch, [position], attempts, time_left_ms) else continue
     match plan.action {
       :retry(wait_ms) => {
-        resend.positions.push(position)
-        resend.wait_ms = max(resend.wait_ms, wait_ms)
+        items.positions.push(position)
+        items.wait_ms = max(items.wait_ms, wait_ms)
       }
-      :out_of_time(wait_ms) => resend.to_queue.push(LateItem { position, wait_ms })
+      :out_of_time(wait_ms) => items.to_queue.push(LateItem { position, wait_ms })
       :out_of_attempts | :forbidden => {}
     }
   }
 
-  resend
+  :items(items)
 }
 
 // Files that were saved have no error, so each error says which file it's about.
 fn file_error(name: Str, take cause: Error) -> Error {
   Error("file").with_private("name", name).caused_by(cause)
+}
+
+fn report_items(table: Table, upload: Error, items: Items) {
+  resent = Set.of(items.positions)
+  queued = Map.of(items.to_queue, item => (item.position, item.wait_ms))
+  for position, item in upload.causes {
+    name = item.private_field("name") else panic("each file's error has its name")
+    if resent.has(position) {
+      Console.print("{name}: resend after {items.wait_ms} ms")
+    } else if queued.get(position) is some(wait_ms) {
+      Console.print("{name}: queue for after {wait_ms} ms")
+    } else {
+      verdict = table.classify_part(upload, [position]) else panic("the upload isn't opaque")
+      Console.print("{name}: {verdict.message}")
+    }
+  }
 }
 
 fn main() {
@@ -71,18 +90,8 @@ fn main() {
     file_error("elk.png", Error("http", "503").with_requested_wait(60_000)),
   ])
 
-  resend = items_to_resend(table, upload, attempts: 1, time_left_ms: 5_000)
-  resent = Set.of(resend.positions)
-  queued = Map.of(resend.to_queue, item => (item.position, item.wait_ms))
-  for position, item in upload.causes {
-    name = item.private_field("name") else panic("each file's error has its name")
-    if resent.has(position) {
-      Console.print("{name}: resend after {resend.wait_ms} ms")
-    } else if queued.get(position) is some(wait_ms) {
-      Console.print("{name}: queue for after {wait_ms} ms")
-    } else {
-      verdict = table.classify_part(upload, [position]) else panic("the upload isn't opaque")
-      Console.print("{name}: {verdict.message}")
-    }
+  match items_to_resend(table, upload, attempts: 1, time_left_ms: 5_000) {
+    :whole(plan) => Console.print("The whole upload: {plan.action}")
+    :items(items) => report_items(table, upload, items)
   }
 }

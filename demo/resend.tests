@@ -21,11 +21,9 @@ fn busy_upload() -> Error {
 }
 
 test "an item that's out of time is queued, and doesn't delay the others" {
-  expect items_to_resend(upload_table(), busy_upload(), 1, 5_000) == Resend {
-    positions: [1],
-    wait_ms: 100,
-    to_queue: [LateItem { position: 0, wait_ms: 60_000 }],
-  }
+  late = LateItem { position: 0, wait_ms: 60_000 }
+  expect items_to_resend(upload_table(), busy_upload(), 1, 5_000)
+    == :items(Items { positions: [1], wait_ms: 100, to_queue: [late] })
 }
 
 test "an item that only has to wait isn't treated as a rejected one" {
@@ -45,30 +43,41 @@ test "each queued item has its own wait, and one that's out of attempts isn't qu
   unavailable = LateItem { position: 1, wait_ms: 60_000 }
   timeout = LateItem { position: 3, wait_ms: 5_000 }
   expect items_to_resend(the_table(), upload, 1, 5_000)
-    == Resend { positions: [0], wait_ms: 100, to_queue: [unavailable, timeout] }
-  expect items_to_resend(the_table(), upload, 3, 5_000) == Resend { to_queue: [timeout] }
+    == :items(Items { positions: [0], wait_ms: 100, to_queue: [unavailable, timeout] })
+  expect items_to_resend(the_table(), upload, 3, 5_000) == :items(Items { to_queue: [timeout] })
 }
 
-test "nothing is picked once the attempts are used up, or from an opaque batch" {
-  expect items_to_resend(upload_table(), busy_upload(), 3, 5_000) == Resend {}
-  expect items_to_resend(upload_table(), busy_upload().as_opaque(), 1, 5_000) == Resend {}
+test "nothing is picked once the attempts are used up" {
+  expect items_to_resend(upload_table(), busy_upload(), 3, 5_000) == :items(Items {})
 }
 
-test "a batch that failed as a whole isn't treated as one whose items were all rejected" {
-  unavailable = Error("http", "503")
-  batch =
-    each(Error("timeout").as_opaque().caused_by_all([unavailable, unavailable]), Error("timeout"))
-  rejected_upload = Error("upload").caused_by(Error("http", "400"))
-  expect items_to_resend(the_table(), batch, 1, 5_000)
-    != items_to_resend(the_table(), rejected_upload, 1, 5_000)
+fn opaque_batch(kind: Str) -> Error {
+  Error(kind).as_opaque().caused_by_all([Error("http", "503"), Error("http", "503")])
 }
 
-type Trouble = unavailable | bad_request | timeout | slow_commit | corrupt
+test "a batch that's opaque, or has no causes, may be retried as a whole" {
+  batch = each(opaque_batch("timeout"), Error("timeout"))
+  expect items_to_resend(the_table(), batch, 1, 5_000) is :whole(plan) and plan.action == :retry(50)
+}
+
+test "an opaque batch may be forbidden as a whole" {
+  expect items_to_resend(the_table(), opaque_batch("upload"), 1, 5_000) is :whole(plan)
+    and plan.action == :forbidden
+}
+
+test "a batch that's handled as a whole has no answer for an item" {
+  batch = each(opaque_batch("timeout"), Error("timeout"), opaque_batch("upload"))
+  expect the_table().classify_part(batch, [0]) is none
+  expect the_table().plan_part(batch, [0], 1, 5_000) is none
+}
+
+type Trouble = upload | unavailable | bad_request | timeout | slow_commit | corrupt
 data Failure { trouble: Trouble, requested_wait_ms: Int? }
 type Attempts = Int where 0 <= it <= 4
 
 fn Failure.error(self) -> Error {
   error = match @trouble {
+    :upload => Error("upload")
     :unavailable => Error("http", "503")
     :bad_request => Error("http", "400")
     :timeout => Error("timeout")
@@ -79,19 +88,28 @@ fn Failure.error(self) -> Error {
   if @requested_wait_ms is some(ms) { error.with_requested_wait(ms) } else { error }
 }
 
-test "each item that may be sent again is resent or queued just once, and no other is" (
+test "all that may be sent again is resent or queued just once, and nothing else is" (
+  top: Failure,
+  is_opaque: Bool,
   failures: List<Failure>,
   attempts: Attempts,
   time_left_ms: Int,
 ) {
   table = upload_table()
-  batch = Error("upload").caused_by_all(failures.map(failure => failure.error()))
-  resend = items_to_resend(table, batch, attempts, time_left_ms)
+  var batch = top.error().caused_by_all(failures.map(failure => failure.error()))
+  if is_opaque { batch = batch.as_opaque() }
 
+  resend = items_to_resend(table, batch, attempts, time_left_ms)
+  if table.plan_part(batch, [0], attempts) is none {
+    expect resend == :whole(table.plan(batch, attempts, time_left_ms))
+    return
+  }
+
+  :items(items) = resend else panic("a batch whose items have plans is handled item by item")
   var longest_wait_ms = 0
-  for position in 0..failures.size {
-    times_resent = resend.positions.count(resent => resent == position)
-    queued = resend.to_queue.filter(item => item.position == position)
+  for position in 0..batch.causes.size {
+    times_resent = items.positions.count(resent => resent == position)
+    queued = items.to_queue.filter(item => item.position == position)
 
     // With no limit on time, the plan says whether the item may ever be sent again.
     :retry(wait_ms) = (try table.plan_part(batch, [position], attempts)).action else {
@@ -107,5 +125,5 @@ test "each item that may be sent again is resent or queued just once, and no oth
     }
   }
 
-  expect resend.wait_ms == longest_wait_ms
+  expect items.wait_ms == longest_wait_ms
 }

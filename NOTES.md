@@ -1,7 +1,7 @@
 # Notes
 
 ## Open questions about the spec
-- **What should a part that's beneath an opaque error get?** `cause_at` follows such a path, and the ticket says that an answer covers the error at the path. But rule 2 says that nothing there may have any effect, so rule 2 wins: the path gives no answer, whether or not an error is there. Such an item is never picked for a resend by itself, though the opaque error can be asked about. The alternative is to give the opaque error's answer for every path that goes beneath it, even one that leads nowhere.
+None.
 
 ## Rules that must always hold
 1. I'm told that I may try again only when every branch of the failure allows it. For a part, that's every branch of the part, with its wrappers counted.
@@ -30,4 +30,4 @@
 - A wait that an error asks for is read back just as it was last set, even if it's negative. A negative one delays nothing.
 - If the time left is 0 or negative, a plan that would have been a retry is out of time.
 - A part's verdict and plan are worked out as the whole's are, from just the branches that go through the part. Each still starts at the top, so the cause may be a wrapper, and its path starts at the top too.
-- The empty path is the whole error. A path that leads to no error gives no answer.
+- The empty path is the whole error. A path that leads to no error gives no answer, and nor does one that goes beneath an opaque error.

@@ -132,13 +132,16 @@ One 400 in a batch forbids retrying all of it, but you may still resend the othe
 - A path that leads to no error gives none. So does one that goes beneath an opaque error, although `cause_at` would follow it. Ask about the opaque error itself.
 - The time depends on the rules, the part and its wrappers, including their public fields. It doesn't depend on the number of items beside them.
 
-Here's how to pick the items to resend, from a batch that has a cause for each item that failed. An item that's out of time is listed apart, with its own wait, so that you can queue it without delaying the others. If the batch failed as a whole, and so has no such causes, use `plan`. demo/resend.stet is a whole program around this.
+Here's how to pick the items to resend, from a batch that has a cause for each item that failed. An item that's out of time is listed apart, with its own wait, so that you can queue it without delaying the others. A batch that's opaque, or has no causes, gets the plan for the whole instead. demo/resend.stet is a whole program around this.
 
 ```stet
-import local/errortable { Error, Table }
+import local/errortable { Error, Plan, Table }
+
+// A batch that's opaque, or has no causes, has to be handled as a whole, by its own plan.
+type Resend = whole(Plan) | items(Items)
 
 // Each position is among the batch's causes.
-data Resend {
+data Items {
   // The items to resend now, and one wait that's long enough for all of them.
   positions: List<Int> = [],
   wait_ms: Int = 0,
@@ -149,25 +152,30 @@ data Resend {
 data LateItem { position: Int, wait_ms: Int }
 
 fn items_to_resend(table: Table, batch: Error, attempts: Int, time_left_ms: Int) -> Resend {
-  var resend = Resend {}
+  if batch.is_opaque or batch.causes.is_empty() {
+    return :whole(table.plan(batch, attempts, time_left_ms))
+  }
+
+  var items = Items {}
   for position in 0..batch.causes.size {
     // Passing just batch.causes[position] to `plan` would lose the batch's own kind and wait.
-    plan = table.plan_part(batch, [position], attempts, time_left_ms) else continue
+    plan = table.plan_part(batch, [position], attempts, time_left_ms)
+      else panic("each item of a batch that isn't opaque has a plan")
     match plan.action {
       :retry(wait_ms) => {
-        resend.positions.push(position)
-        resend.wait_ms = max(resend.wait_ms, wait_ms)
+        items.positions.push(position)
+        items.wait_ms = max(items.wait_ms, wait_ms)
       }
-      :out_of_time(wait_ms) => resend.to_queue.push(LateItem { position, wait_ms })
+      :out_of_time(wait_ms) => items.to_queue.push(LateItem { position, wait_ms })
       :out_of_attempts | :forbidden => {}
     }
   }
 
-  resend
+  :items(items)
 }
 ```
 
-If the batch is itself wrapped, still pass the top error, and put the batch's path before each position.
+If the batch is itself wrapped, still pass the top error, and put the batch's path before each position. Handle it as a whole if any of those wrappers is opaque.
 
 ## What's proved
 These hold for every error and every list of rules. A rule *mentions* an error if any of its steps matches that error. In src/proofs, laws.stet, calls.stet, plan_laws.stet and part_laws.stet have the laws that relate several calls, and the other claims are on the functions themselves.

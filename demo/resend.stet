@@ -42,10 +42,15 @@ data Items {
 data LateItem { position: Int, wait_ms: Int }
 
 fn items_to_resend(table: Table, batch: Error, attempts: Int, time_left_ms: Int) -> Resend {
+  if batch.is_opaque or batch.causes.is_empty() {
+    return :whole(table.plan(batch, attempts, time_left_ms))
+  }
+
   var items = Items {}
   for position in 0..batch.causes.size {
     // Passing just batch.causes[position] to `plan` would lose the batch's own kind and wait.
-    plan = table.plan_part(batch, [position], attempts, time_left_ms) else continue
+    plan = table.plan_part(batch, [position], attempts, time_left_ms)
+      else panic("each item of a batch that isn't opaque has a plan")
     match plan.action {
       :retry(wait_ms) => {
         items.positions.push(position)

@@ -5,8 +5,9 @@ part proofs/outline, proofs/part_outline
 
 import ./errors { Error, error_at }
 
-// What can be seen of one error, apart from its causes.
-pub data Face { kind: Text, code: Text?, public_fields: Map<Text, Text> }
+// What can be seen of one error, apart from its causes. It's all borrowed, since a batch's fields
+// may list its items, and a copy for each item's answer would take quadratic time.
+pub data Face { kind: Str, code: Str?, public_fields: read Map<Text, Text> }
 
 fn Face.of(error: Error) -> Face {
   Face { kind: error.kind, code: error.code, public_fields: error.public_fields }

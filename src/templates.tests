@@ -1,9 +1,7 @@
-fn face_with(fields: [(Text, Text)]) -> Face {
-  Face { kind: "any", code: none, public_fields: Map.of_pairs(fields) }
-}
-
 fn filled(message: Str, fields: [(Text, Text)]) -> Text? {
-  (Template.parse(message) else panic("the test's message is valid")).fill([face_with(fields)])
+  public_fields = Map.of_pairs(fields)
+  face = Face { kind: "any", code: none, public_fields }
+  (Template.parse(message) else panic("the test's message is valid")).fill([face])
 }
 
 expect filled("", []) == ""

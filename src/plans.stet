@@ -76,8 +76,9 @@ fn Table.plan_outline(
   }
 
   (end, action) = strictest else never  // Every error has a branch.
-  verdict = @verdict_for(picks[end], lines[..=end], @rows[picks[end]].can_retry)
-  plan = Plan { action, cause: verdict.cause, rule_index: verdict.rule_index }
+  proof sizes_follow_depth(outline[..end + 1])
+  cause = @rows[picks[end]].cause_in(last_chain(lines[..=end]))
+  plan = Plan { action, cause, rule_index: @rule_index_of(picks[end]) }
   prove @is_to_be_named(needs, action, named) and @names(plan, needs[named])
   plan
 }

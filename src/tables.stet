@@ -12,7 +12,7 @@ part proofs/tables
 
 import ./errors { Error, error_at }
 import ./outline {
-  Branch, Entry, Face, Line, Outline, a_path_leads_along_its_branch, branches_are_real,
+  Branch, Chain, Entry, Face, Line, Outline, a_path_leads_along_its_branch, branches_are_real,
   is_branch_of, is_visible, as_entries, branches, branches_of_causes, chain_down_to, entries,
   face_of, is_branch_end, is_outline, last_branch, last_chain, sizes_follow_depth, outline_branches,
   outline_has_the_branches, outline_of, outline_of_part, branches_are_only_added, longest_request,
@@ -253,16 +253,26 @@ fn Table.verdict_for(self, row_index: Size, lines: [Line], can_retry: Bool) -> V
   proof sizes_follow_depth(outline)
   row = @rows[row_index]
   chain = last_chain(lines)
-  matched = matched_faces(row.pattern, chain.faces)
-  depth = cause_depth(row.pattern, chain.faces)
-  face = chain.faces[depth]
   Verdict {
     category: row.category,
-    message: row.template?.fill(matched) else row.category.message,
+    message: row.template?.fill(matched_faces(row.pattern, chain.faces)) else row.category.message,
     can_retry,
-    cause: Cause { kind: face.kind, code: face.code, path: chain.path[..depth] },
-    rule_index: if row_index < @rows.size - 1 { row_index } else { none },
+    cause: row.cause_in(chain),
+    rule_index: @rule_index_of(row_index),
   }
+}
+
+fn Row.cause_in(self, chain: Chain) -> Cause {
+  proved require chain.faces.size == chain.path.size + 1 and appears_in(@pattern, chain.faces)
+
+  depth = cause_depth(@pattern, chain.faces)
+  face = chain.faces[depth]
+  Cause { kind: face.kind, code: face.code, path: chain.path[..depth] }
+}
+
+// The fallback isn't one of the user's rules.
+fn Table.rule_index_of(self, row_index: Size) -> Size? {
+  if row_index < @rows.size - 1 { row_index } else { none }
 }
 
 // Returns, for each line, the first row that matches the chain down to that line.

@@ -44,24 +44,27 @@ pub fn Template.fill(self, faces: [Face]) -> Text? {
   claim (result is not none) == can_fill(@tokens(), faces)
   claim if result is some(message) { message == filled_in(@tokens(), faces) }
 
-  var message = ""
+  // Nothing is copied until every field is found, since a long value that's never shown should cost
+  // nothing.
+  var pieces = List<Str>()
   for at, part in @parts {
     spec done = @parts[..at].flat_map(each => each.tokens())
 
-    invariant can_fill(done, faces) and message == filled_in(done, faces)
+    invariant can_fill(done, faces) and pieces.join("") == filled_in(done, faces)
 
     prove @tokens() == done + part.tokens() + @parts[at + 1..].flat_map(each => each.tokens())
     proof if part is :words(words) { words_need_no_fields(words, faces) }
     match part {
-      :words(words) => message.add(words)
+      :words(words) => pieces.push(words)
       :field(name) => {
         face = try faces.last_where(face => face.public_fields.has(name))
-        message.add(face.public_fields[name])
+        prove filled_in(part.tokens(), faces) == face.public_fields[name]
+        pieces.push(face.public_fields[name])
       }
     }
   }
 
-  message
+  pieces.join("")
 }
 
 // The claims are written in terms of these definitions, which are never compiled.

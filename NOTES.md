@@ -13,7 +13,7 @@ None.
 7. A plan never tells me to retry when any branch forbids it or has reached its limit, nor sooner than any branch's wait.
 8. Limits and waits never change a verdict, so asking for a wait never makes anything retryable.
 9. Planning doesn't sleep, read a clock or add randomness. It can't fail, however large the numbers or the error.
-10. What went wrong with another item never changes a part's answer, and the time for that answer doesn't grow with the number of items beside it.
+10. What went wrong with another item never changes a part's answer, and the time for that answer doesn't grow with the number of items beside it, even if the batch lists them in fields that the answer doesn't show. A plan shows none.
 11. A message only takes public fields from the errors that its rule's steps take. The last step takes the outermost error that completes a match, and each earlier one takes the nearest error that fits it, above the one that the following step took. If those lack a field, the message is the category's.
 
 ## Other rules

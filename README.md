@@ -130,7 +130,7 @@ One 400 in a batch forbids retrying all of it, but you may still resend the othe
 - The `cause` may be one of the wrappers. Its path starts at the top of the whole error.
 - The empty path gives the answer for the whole.
 - A path that leads to no error gives none. So does one that goes beneath an opaque error, although `cause_at` would follow it. Ask about the opaque error itself.
-- The time depends on the rules, the part and its wrappers, including their public fields. It doesn't depend on the number of items beside them.
+- The time depends on the rules, the part and the number of its wrappers. It doesn't depend on the items beside them, or on the number or size of any fields, except those that a verdict's message shows.
 
 Here's how to pick the items to resend, from a batch that has a cause for each item that failed. An item that's out of time is listed apart, with its own wait, so that you can queue it without delaying the others. A batch that's opaque, or has no causes, gets the plan for the whole instead. demo/resend.stet is a whole program around this.
 
@@ -233,8 +233,8 @@ These hold for every error and every list of rules. A rule *mentions* an error i
 None of the rules above relies on a check at run time.
 
 ## What's only tested
-- Time and memory. Errors that are a million deep and a million wide are classified and planned for with 100 rules, which takes about 2 s each and 550 MB.
-- That a part's time doesn't grow with the items beside it. With five rules, a plan and a verdict for each of 100,000 items take about 0.15 s in all, and those for a part that's a million deep take about 0.7 s. That doesn't hold if the batch's public fields grow with its items: with one that lists 100,000 file names, a plan for each item took about 50 s in all. Make such a field private.
+- Time and memory. Errors that are a million deep and a million wide are classified and planned for with 100 rules, which takes about 1 s each and 500 MB.
+- That a part's time doesn't grow with the items beside it, or with fields that its answer doesn't show. With five rules, a plan and a verdict for each of 100,000 items take about 0.1 s in all, even if the batch names them in public fields, and those for a part that's a million deep take about 0.4 s.
 - The defaults: a rule forbids a retry and has no message, limit or wait, an error has no code, and a plan has no limit on time, unless you say otherwise.
 - That your code can't change an error except by the calls above, or print or encode its private fields by accident.
 - The wording of a `TableError`, and the demos, including the retry loop and the picking of items above.

@@ -132,6 +132,8 @@ One 400 in a batch forbids retrying all of it, but you may still resend the othe
 - A path that leads to no error gives none. So does one that goes beneath an opaque error, although `cause_at` would follow it. Ask about the opaque error itself.
 - The time depends on the rules, the part and the number of its wrappers. It doesn't depend on the items beside them, or on the number or size of any fields, except those that a verdict's message shows.
 
+**Keep a batch flat,** with each item as a cause of the same error. If you instead bundle each new item with all of the earlier ones, as in `error = Error("join").caused_by(error).caused_by(item)`, an item gets a wrapper for each later one. Asking about every item then takes time that grows with the square of their number: plans for 20,000 take 10 s or more, where a flat batch takes under 0.1 s.
+
 Here's how to pick the items to resend, from a batch that has a cause for each item that failed. An item that's out of time is listed apart, with its own wait, so that you can queue it without delaying the others. A batch that's opaque, or has no causes, gets the plan for the whole instead. demo/resend.stet is a whole program around this.
 
 ```stet
@@ -239,6 +241,6 @@ None of the rules above relies on a check at run time.
 - That your code can't change an error except by the calls above, or print or encode its private fields by accident.
 - The wording of a `TableError`, and the demos, including the retry loop and the picking of items above.
 
-Two times grow with the square of a size, and were only measured by hand. Building a table takes about 0.5 s for 10,000 rules, and 16 s for 50,000. Making each of an error's public fields private takes about 0.6 s for 10,000 fields.
+Three times grow with the square of a size, and were only measured by hand. A plan for each of 20,000 items that were joined one by one takes about 11 s in all. Building a table takes about 0.5 s for 10,000 rules, and 16 s for 50,000. Making each of an error's public fields private takes about 0.6 s for 10,000 fields.
 
 The tests also check the proved rules a second way, in case a claim is wrong. Verdicts and plans, for whole errors and for each of their parts, are compared with a slow, plain version on random errors and tables, and the calls that build an error are compared with a plain record.

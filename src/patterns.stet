@@ -242,7 +242,6 @@ pub proof fn earlier_steps_fit_above_the_cause(pattern: [Step], chain: [Face]) {
 
   above = chain[..chain.size - 1]
   earliest_matches_suffice(pattern, chain, pattern.size)
-  earliest_matches_suffice(pattern, above, pattern.size)
   if pattern.size > 0 and appears_in(pattern, above) {
     earlier_steps_fit_above_the_cause(pattern, above)
   }
@@ -260,7 +259,6 @@ pub proof fn nearest_fits_stay_inside(steps: [Step], outer: [Face], inner: [Face
     left = if describes(step, face) { steps[..steps.size - 1] } else { steps }
     above = inner[..inner.size - 1]
     earliest_matches_suffice(steps, above, steps.size)
-    earliest_matches_suffice(steps, above, steps.size - 1)
     nearest_fits_stay_inside(left, outer, above)
   }
 }

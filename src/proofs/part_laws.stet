@@ -232,7 +232,6 @@ pub proof fn no_wrapper_speaks_for_a_part(table: Table, error: Error, path: [Int
 
   part_has_its_own_branches(error, path)
   branches_are_real(wrappers_of(error, path), path, part)
-  branches_are_real([], [], part)
   if table.classify_part(error, path) is some(within)
       and within.rule_index == alone.rule_index
       and within.cause.path == path + alone.cause.path
@@ -243,7 +242,6 @@ pub proof fn no_wrapper_speaks_for_a_part(table: Table, error: Error, path: [Int
     a_path_leads_along_its_branch(part, short.faces, short.path, depth)
     a_path_leads_along_its_branch(part, long.faces[path.size..], long.path[path.size..], depth)
     prove long.path[path.size..][..depth] == short.path[..depth]
-    prove identical(long.faces[path.size + depth], short.faces[depth])
     prove identical(
       long.faces[..path.size + depth],
       wrappers_of(error, path) + short.faces[..depth],

@@ -53,7 +53,7 @@ Take care with a rule that retries a wrapper, such as "retry any write". It deci
 
 A pattern may fit a branch in several ways, but each step *takes* just one error. The last step takes the outermost error that completes a match, and that's the cause. Working outward from there, each earlier step takes the nearest error that fits it, above the one that the following step took. So if a payment for order 16 is caused by one for order 18, which timed out, `[:kind("payment"), :kind("timeout")]` takes payment 18 and the timeout.
 
-In a rule's `message`, `{name}` stands for a public field of one of the errors that the steps took, innermost first, and `{{` and `}}` stand for braces. If none of them has that public field, the category's message is used, even if an error that was passed over has it. So it is if the rule has no message. A name is read exactly as it's written, spaces included, and a misspelled one isn't reported. Values are inserted as they are, so escape the message for wherever you show it.
+In a rule's `message`, `{name}` stands for a public field of one of the errors that the steps took, innermost first, and `{{` and `}}` stand for braces. If none of them has that public field, the category's message is used, even if an error that was passed over has it. It's also used if the rule has no message. A name is read exactly as it's written, spaces included, and a misspelled one isn't reported. Values are inserted as they are, so escape the message for wherever you show it.
 
 A rule that allows a retry may also give these. All times are whole milliseconds.
 

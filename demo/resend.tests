@@ -1,5 +1,5 @@
 import system { FakeLog, FakeStdout }
-import ../tests/parts { the_table }
+import ../tests/fixtures { batch_table }
 
 test "the demo says what becomes of each file" {
   var stdout = FakeStdout.new()
@@ -42,9 +42,9 @@ test "each queued item has its own wait, and one that's out of attempts isn't qu
 
   unavailable = LateItem { position: 1, wait_ms: 60_000 }
   timeout = LateItem { position: 3, wait_ms: 5_000 }
-  expect items_to_resend(the_table(), upload, 1, 5_000)
+  expect items_to_resend(batch_table(), upload, 1, 5_000)
     == :items(Items { positions: [0], wait_ms: 100, to_queue: [unavailable, timeout] })
-  expect items_to_resend(the_table(), upload, 3, 5_000) == :items(Items { to_queue: [timeout] })
+  expect items_to_resend(batch_table(), upload, 3, 5_000) == :items(Items { to_queue: [timeout] })
 }
 
 test "nothing is picked once the attempts are used up" {
@@ -57,18 +57,19 @@ fn opaque_batch(kind: Str) -> Error {
 
 test "a batch that's opaque, or has no causes, may be retried as a whole" {
   batch = each(opaque_batch("timeout"), Error("timeout"))
-  expect items_to_resend(the_table(), batch, 1, 5_000) is :whole(plan) and plan.action == :retry(50)
+  expect items_to_resend(batch_table(), batch, 1, 5_000) is :whole(plan)
+    and plan.action == :retry(50)
 }
 
 test "an opaque batch may be forbidden as a whole" {
-  expect items_to_resend(the_table(), opaque_batch("upload"), 1, 5_000) is :whole(plan)
+  expect items_to_resend(batch_table(), opaque_batch("upload"), 1, 5_000) is :whole(plan)
     and plan.action == :forbidden
 }
 
 test "a batch that's handled as a whole has no answer for an item" {
   batch = each(opaque_batch("timeout"), Error("timeout"), opaque_batch("upload"))
-  expect the_table().classify_part(batch, [0]) is none
-  expect the_table().plan_part(batch, [0], 1, 5_000) is none
+  expect batch_table().classify_part(batch, [0]) is none
+  expect batch_table().plan_part(batch, [0], 1, 5_000) is none
 }
 
 type Trouble = upload | unavailable | bad_request | timeout | slow_commit | corrupt

@@ -2,11 +2,10 @@
 // or take quadratic time if branches were followed one by one.
 
 import errortable { Category, Error, Rule, Table }
+import ../tests/fixtures { bug, busy }
 
 const size = 1_000_000
-const busy = Category { name: "busy", severity: 1, message: "The service is busy." }
 const full = Category { name: "full", severity: 2, message: "The disk is full." }
-const unknown = Category { name: "unknown", severity: 3, message: "Something went wrong." }
 
 fn hundred_rules() -> Table {
   var rules =
@@ -20,7 +19,7 @@ fn hundred_rules() -> Table {
   })
 
   rules.push(Rule { pattern: [:kind("join"), :kind("full")], category: full })
-  Table(rules, otherwise: unknown)
+  Table(rules, otherwise: bug)
 }
 
 fn long_chain() -> Error {
@@ -80,7 +79,7 @@ fn check_finds_full_disk(table: Table, name: Str, error: Error) {
 // A builder copies an error that its caller still uses, and that mustn't overflow the stack either.
 fn check_hides_a_copy(table: Table, error: Error) {
   verdict = table.classify(Error("join").as_opaque().caused_by(error))
-  if verdict.category != unknown { panic("a rule saw through an opaque error") }
+  if verdict.category != bug { panic("a rule saw through an opaque error") }
 }
 
 fn main() {

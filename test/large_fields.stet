@@ -1,10 +1,8 @@
 // Asks many times about an item whose wrappers are huge in every way, with each kind of pattern and
 // message. If an answer copied or went through anything that it doesn't show, it would be too slow.
 
-import errortable { Category, Error, Rule, Step, Table }
-
-const busy = Category { name: "busy", severity: 1, message: "The service is busy." }
-const bug = Category { name: "bug", severity: 2, message: "Something went wrong." }
+import errortable { Error, Rule, Step, Table }
+import ../tests/fixtures { bug, busy }
 
 // In turn, a huge wrapper is taken by a step, is passed over, is the cause and is never mentioned.
 // The last pattern leaves the item to the fallback.

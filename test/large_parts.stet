@@ -1,32 +1,8 @@
 // Asks about each item of a large batch, and about the end of a very long chain. The first would
 // take quadratic time if an answer looked at the other items, or at the fields that name them.
 
-import errortable { Category, Error, Rule, Table }
-
-const rejected = Category { name: "rejected", severity: 1, message: "The request was rejected." }
-const busy = Category { name: "busy", severity: 2, message: "The service is busy." }
-const unsure = Category { name: "unsure", severity: 3, message: "It may have gone through." }
-const bug = Category { name: "bug", severity: 4, message: "Something went wrong." }
-
-const rules: List<Rule> = [
-  Rule {
-    pattern: [:kind("payment"), :kind("timeout")],
-    category: unsure,
-    message: `Check order {order}.`,
-  },
-  Rule { pattern: [:code("400")], category: rejected },
-  Rule {
-    pattern: [:kind("upload"), :code("503")],
-    category: busy,
-    can_retry: true,
-    message: `{bucket} is busy.`,
-    attempt_limit: 3,
-    first_wait_ms: 100,
-    longest_wait_ms: 1_000,
-  },
-  Rule { pattern: [:kind("timeout")], category: busy, can_retry: true, first_wait_ms: 50 },
-  Rule { pattern: [:kind("import")], category: rejected },
-]
+import errortable { Error, Table }
+import ../tests/fixtures { batch_rules, batch_table, bug, rejected, unsure }
 
 const item_count = 100_000
 
@@ -77,7 +53,7 @@ fn check_every_item(table: Table, name: Str, upload: Error) {
 }
 
 fn check_message_that_shows_the_list() {
-  var listing = copy rules
+  var listing = copy batch_rules
   listing[2].message = `Couldn't save {files}.`
   table = Table(listing, otherwise: bug)
   upload = photos_with_a_list()
@@ -113,7 +89,7 @@ fn check_end_of_long_chain(table: Table) {
 }
 
 fn main() {
-  table = Table(rules, otherwise: bug)
+  table = batch_table()
   check_every_item(table, "no file names", photos())
   check_every_item(table, "a list of files", photos_with_a_list())
   check_every_item(table, "a field for each file", photos_with_a_field_each())

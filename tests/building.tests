@@ -2,7 +2,7 @@
 // and the laws read a finished error, so they can't tell whether it's the one that its user meant.
 
 import errortable { Error, Rule, Table }
-import ./storage { busy, unknown }
+import ./fixtures { bug, busy }
 
 type Name = file | host
 
@@ -74,11 +74,11 @@ test "an error holds just what its calls gave it, in any order" (code: Text?, ca
 
 fn vendor_table() -> Table {
   rules = [
-    Rule { pattern: [:kind("timeout")], category: unknown, can_retry: true },
+    Rule { pattern: [:kind("timeout")], category: bug, can_retry: true },
     Rule { pattern: [:kind("vendor")], category: busy, message: `Couldn't send {file}.` },
   ]
 
-  Table(rules, otherwise: unknown)
+  Table(rules, otherwise: bug)
 }
 
 test "marking one field public doesn't show another" {

@@ -1,5 +1,6 @@
 import errortable { Category, Cause, Error, Rule, Table }
-import ./storage { batch_of, busy, chain_of, invalid, outage, unknown }
+import ./fixtures { bug, busy, invalid, outage }
+import ./helpers { batch_of, chain_of }
 
 fn storage_table() -> Table {
   rules = [
@@ -11,7 +12,7 @@ fn storage_table() -> Table {
     Rule { pattern: [:kind("denied")], category: invalid },
   ]
 
-  Table(rules, otherwise: unknown)
+  Table(rules, otherwise: bug)
 }
 
 test "a timeout anywhere beneath a write is an outage that can be retried" {
@@ -27,8 +28,8 @@ test "a branch gets the first rule that matches it, wherever the errors are" {
 
 test "an error that no rule matches gets the fallback, and isn't retried" {
   error = each(Error("mystery"), Error(""), batch_of([]))
-  verdict = each(storage_table(), Table([], otherwise: unknown)).classify(error)
-  expect verdict.category == unknown and not verdict.can_retry and verdict.rule_index is none
+  verdict = each(storage_table(), Table([], otherwise: bug)).classify(error)
+  expect verdict.category == bug and not verdict.can_retry and verdict.rule_index is none
 }
 
 test "a rule with an empty pattern takes what's left" {
@@ -37,7 +38,7 @@ test "a rule with an empty pattern takes what's left" {
     Rule { pattern: [], category: busy, can_retry: true },
   ]
 
-  verdict = Table(rules, otherwise: unknown).classify(Error("mystery"))
+  verdict = Table(rules, otherwise: bug).classify(Error("mystery"))
   expect verdict.category == busy and verdict.can_retry and verdict.rule_index == 1
 }
 
@@ -56,7 +57,7 @@ test "a mild branch forbids a retry, even though another gives the category" {
 test "a rule that matches one cause of a write doesn't excuse the others" {
   write = Error("write").caused_by_all([Error("timeout"), Error("mystery")])
   verdict = storage_table().classify(write)
-  expect verdict.category == unknown and not verdict.can_retry
+  expect verdict.category == bug and not verdict.can_retry
 }
 
 test "between equal severities, a rule that forbids a retry wins, and then the earlier rule" {
@@ -67,7 +68,7 @@ test "between equal severities, a rule that forbids a retry wins, and then the e
 
 test "rules see an opaque error and what's above it, but not its causes" {
   vendor = Error("vendor").as_opaque().caused_by(Error("timeout"))
-  expect storage_table().classify(Error("write").caused_by(vendor)).category == unknown
+  expect storage_table().classify(Error("write").caused_by(vendor)).category == bug
 
   timeout = Error("timeout").as_opaque().caused_by(Error("parse"))
   verdict = storage_table().classify(Error("write").caused_by(timeout))

@@ -1,5 +1,6 @@
 import errortable { Error, Rule, Table }
-import ./storage { batch_of, busy, outage, unknown }
+import ./fixtures { bug, busy, outage }
+import ./helpers { batch_of }
 
 fn message_for(error: Error) -> Text {
   rules = [
@@ -12,7 +13,7 @@ fn message_for(error: Error) -> Text {
     Rule { pattern: [:kind("vendor")], category: busy, message: `Vendor said {reason}.` },
   ]
 
-  Table(rules, otherwise: unknown).classify(error).message
+  Table(rules, otherwise: bug).classify(error).message
 }
 
 fn write_of(file: Str) -> Error { Error("write").with_public("file", file) }
@@ -41,7 +42,7 @@ test "each earlier step takes the nearest error above the one that the next step
 
   var error = Error("timeout")
   for wrapper in reverse wrappers { error = wrapper.caused_by(error) }
-  expect Table([rule], otherwise: unknown).classify(error).message == "B: check order 2."
+  expect Table([rule], otherwise: bug).classify(error).message == "B: check order 2."
 }
 
 test "a private field is treated just as a missing one" {
@@ -70,12 +71,12 @@ test "an opaque error's own public fields are shown, but not its causes'" {
 test "no message shows a requested wait" {
   rule = Rule { pattern: [], category: busy, message: `Wait {requested_wait_ms} ms.` }
   error = Error("http").with_requested_wait(300)
-  expect Table([rule], otherwise: unknown).classify(error).message == busy.message
+  expect Table([rule], otherwise: bug).classify(error).message == busy.message
 }
 
 test "without a message or a rule, the category's message is used" {
   expect message_for(Error("timeout")) == busy.message
-  expect message_for(Error("mystery")) == unknown.message
+  expect message_for(Error("mystery")) == bug.message
 }
 
 test "a table with a malformed message is refused" {
@@ -84,5 +85,5 @@ test "a table with a malformed message is refused" {
     Rule { pattern: [:kind("b")], category: busy, message: `{unclosed` },
   ]
 
-  expect Table(rules, otherwise: unknown) fails :bad_message(1)
+  expect Table(rules, otherwise: bug) fails :bad_message(1)
 }

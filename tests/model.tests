@@ -3,11 +3,11 @@
 
 import errortable { Action, Category, Cause, Error, Plan, Rule, Step, Table, Verdict }
 import random
-import ./storage { busy, invalid, outage, unknown }
+import ./fixtures { bug, busy, invalid, outage }
 
 const kinds: List<Text> = ["a", "b", "c"]
 const codes: List<Text> = ["1", "2"]
-const categories: List<Category> = [busy, invalid, outage, unknown]
+const categories: List<Category> = [busy, invalid, outage, bug]
 const waits: List<Int> = [0, 1, 2, 3, 4, 8, 12]
 
 fn one_of<T: Copy + Owned>(edit rng: random.Rng, choices: [T]) -> T {

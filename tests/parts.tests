@@ -1,36 +1,11 @@
-import errortable { Action, Category, Cause, Error, Plan, Rule, Table, Verdict }
-import ./storage { batch_of, chain_of }
+import errortable { Action, Category, Cause, Error, Plan, Verdict }
+import ./fixtures { batch_table, bug, busy, rejected, unsure }
+import ./helpers { batch_of, chain_of }
 
-const rejected = Category { name: "rejected", severity: 1, message: "The request was rejected." }
-const busy = Category { name: "busy", severity: 2, message: "The service is busy." }
-const unsure = Category { name: "unsure", severity: 3, message: "It may have gone through." }
-const bug = Category { name: "bug", severity: 4, message: "Something went wrong." }
-
-const rules: List<Rule> = [
-  Rule {
-    pattern: [:kind("payment"), :kind("timeout")],
-    category: unsure,
-    message: `Check order {order}.`,
-  },
-  Rule { pattern: [:code("400")], category: rejected },
-  Rule {
-    pattern: [:kind("upload"), :code("503")],
-    category: busy,
-    can_retry: true,
-    message: `{bucket} is busy.`,
-    attempt_limit: 3,
-    first_wait_ms: 100,
-    longest_wait_ms: 1_000,
-  },
-  Rule { pattern: [:kind("timeout")], category: busy, can_retry: true, first_wait_ms: 50 },
-  Rule { pattern: [:kind("import")], category: rejected },
-]
-
-pub fn the_table() -> Table { Table(rules, otherwise: bug) }
-fn classify(error: Error, path: [Int]) -> Verdict? { the_table().classify_part(error, path) }
+fn classify(error: Error, path: [Int]) -> Verdict? { batch_table().classify_part(error, path) }
 
 fn plan(error: Error, path: [Int], attempts: Int, time_left_ms: Int? = none) -> Plan? {
-  the_table().plan_part(error, path, attempts, time_left_ms)
+  batch_table().plan_part(error, path, attempts, time_left_ms)
 }
 
 fn http(code: Str) -> Error { Error("http", code) }
@@ -61,7 +36,7 @@ test "a part can be retryable when the whole isn't" {
 }
 
 test "the empty path gives the verdict on the whole" {
-  expect classify(photos(), []) == the_table().classify(photos())
+  expect classify(photos(), []) == batch_table().classify(photos())
   expect classify(photos(), [])
     == Verdict { ..verdict(busy, false, 2, http_at("503", [0])), message: "photos is busy." }
 }
@@ -97,25 +72,25 @@ test "the message for a payment inside another names its own order" {
 
   first = verdict(unsure, false, 0, kind_at("timeout", [0, 0]))
   expect classify(payments, [0]) == Verdict { ..first, message: "Check order 17." }
-  expect the_table().classify(payments) == Verdict { ..first, message: "Check order 17." }
+  expect batch_table().classify(payments) == Verdict { ..first, message: "Check order 17." }
 }
 
 test "a payment with no public order isn't given that of the payment around it" {
   inner = each(Error("payment"), Error("payment").with_private("order", "18"))
   payments = payment_for("16").caused_by(timed_out(inner))
-  expect the_table().classify(payments).message == unsure.message
+  expect batch_table().classify(payments).message == unsure.message
 }
 
 test "a nearer error that doesn't fit the step doesn't give its order" {
   proxy = timed_out(Error("proxy").with_public("order", "99"))
   payments = payment_for("16").caused_by(payment_for("18").caused_by(proxy))
-  expect the_table().classify(payments).message == "Check order 18."
+  expect batch_table().classify(payments).message == "Check order 18."
 }
 
 test "a payment beneath the cause doesn't give its order" {
   payments = payment_for("16").caused_by(Error("timeout").caused_by(timed_out(payment_for("18"))))
   outer = verdict(unsure, false, 0, kind_at("timeout", [0]))
-  expect the_table().classify(payments) == Verdict { ..outer, message: "Check order 16." }
+  expect batch_table().classify(payments) == Verdict { ..outer, message: "Check order 16." }
 }
 
 test "a part that's a bundle is as bad as its worst branch" {
@@ -156,7 +131,7 @@ test "each part has its own plan, for its own attempts" {
 }
 
 test "the empty path gives the plan for the whole" {
-  expect the_table().plan_part(photos(), [], 1) == the_table().plan(photos(), 1)
+  expect batch_table().plan_part(photos(), [], 1) == batch_table().plan(photos(), 1)
   expect plan(photos(), [], 1) == by_rule(:forbidden, 1, http_at("400", [1]))
 }
 

@@ -1,9 +1,6 @@
-import errortable { Action, Category, Cause, Error, Plan, Rule, Table }
-import ./storage { batch_of, chain_of }
-
-const rejected = Category { name: "rejected", severity: 1, message: "The request was rejected." }
-const busy = Category { name: "busy", severity: 2, message: "The service is busy." }
-const bug = Category { name: "bug", severity: 3, message: "Something went wrong." }
+import errortable { Action, Cause, Error, Plan, Rule, Table }
+import ./fixtures { bug, busy, rejected }
+import ./helpers { batch_of, chain_of }
 
 const retried = Rule { pattern: [], category: busy, can_retry: true }
 

@@ -1,9 +1,9 @@
 import errortable { Category, Rule, Step, Table, TableError }
-import ./storage { busy, unknown }
+import ./fixtures { bug, busy }
 
 fn table_of(earlier: [Step], later: [Step]) -> Table {
   rules = [Rule { pattern: earlier, category: busy }, Rule { pattern: later, category: busy }]
-  Table(rules, otherwise: unknown)
+  Table(rules, otherwise: bug)
 }
 
 test "a rule that an earlier one hides is refused" {
@@ -28,13 +28,13 @@ test "one name can't stand for two categories" {
   other = each(Category { ..busy, severity: 9 }, Category { ..busy, message: "Wait." })
   first = Rule { pattern: [:kind("a")], category: busy }
   second = Rule { pattern: [:kind("b")], category: other }
-  expect Table([first, second], otherwise: unknown) fails :conflicting_category("busy")
+  expect Table([first, second], otherwise: bug) fails :conflicting_category("busy")
   expect Table([first], otherwise: other) fails :conflicting_category("busy")
 }
 
 fn table_ending_in(rule: Rule) -> Table {
   rules = List.filled_by(4, n => Rule { pattern: [:code("{n}")], category: busy })
-  Table(rules + [rule], otherwise: unknown)
+  Table(rules + [rule], otherwise: bug)
 }
 
 const forbids = Rule { pattern: [:kind("dns")], category: busy }

@@ -1,13 +1,8 @@
+import ../tests/helpers { chain_of }
 import ./errors { Error }
 import ./outline { outline_of }
 
 const slow_write: List<Step> = [:kind("write"), :kind("timeout")]
-
-fn chain_of(kinds: [Str]) -> Error {
-  var error = Error(kinds[kinds.size - 1])
-  for kind in reverse kinds[..kinds.size - 1] { error = Error(kind).caused_by(error) }
-  error
-}
 
 fn matches_chain(pattern: [Step], error: Error) -> Bool {
   matches_by_line(pattern, outline_of(error).lines).last() == true

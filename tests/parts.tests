@@ -1,15 +1,15 @@
-import errortable { Action, Category, Cause, Error, Plan, Verdict }
+import errortable { Error, Plan, Verdict }
 import ./fixtures { batch_table, bug, busy, rejected, unsure }
-import ./helpers { batch_of, chain_of }
+import ./helpers {
+  batch_of, by_rule, chain_of, http, http_at, kind_at, payment_for, timed_out, upload_of,
+  verdict_of,
+}
 
 fn classify(error: Error, path: [Int]) -> Verdict? { batch_table().classify_part(error, path) }
 
 fn plan(error: Error, path: [Int], attempts: Int, time_left_ms: Int? = none) -> Plan? {
   batch_table().plan_part(error, path, attempts, time_left_ms)
 }
-
-fn http(code: Str) -> Error { Error("http", code) }
-fn upload_of(take causes: List<Error>) -> Error { Error("upload").caused_by_all(causes) }
 
 fn photos() -> Error {
   upload_of([http("503"), http("400"), Error("timeout")]).with_public("bucket", "photos")
@@ -20,25 +20,17 @@ fn upload_with_folder(take more: List<Error>) -> Error {
   upload_of([http("400"), folder])
 }
 
-fn kind_at(kind: Str, path: [Int]) -> Cause { Cause { kind, code: none, path } }
-fn http_at(code: Str, path: [Int]) -> Cause { Cause { kind: "http", code, path } }
-
-// A verdict that has its category's message.
-fn verdict(category: Category, can_retry: Bool, rule_index: Size?, take cause: Cause) -> Verdict {
-  Verdict { category, message: category.message, can_retry, cause, rule_index }
-}
-
 test "a part can be retryable when the whole isn't" {
   expect classify(photos(), [0])
-    == Verdict { ..verdict(busy, true, 2, http_at("503", [0])), message: "photos is busy." }
-  expect classify(photos(), [1]) == verdict(rejected, false, 1, http_at("400", [1]))
-  expect classify(photos(), [2]) == verdict(busy, true, 3, kind_at("timeout", [2]))
+    == Verdict { ..verdict_of(busy, true, 2, http_at("503", [0])), message: "photos is busy." }
+  expect classify(photos(), [1]) == verdict_of(rejected, false, 1, http_at("400", [1]))
+  expect classify(photos(), [2]) == verdict_of(busy, true, 3, kind_at("timeout", [2]))
 }
 
 test "the empty path gives the verdict on the whole" {
   expect classify(photos(), []) == batch_table().classify(photos())
   expect classify(photos(), [])
-    == Verdict { ..verdict(busy, false, 2, http_at("503", [0])), message: "photos is busy." }
+    == Verdict { ..verdict_of(busy, false, 2, http_at("503", [0])), message: "photos is busy." }
 }
 
 const stray_paths: List<List<Int>> = [[3], [-1], [0, 0], [Int.max_value()], [Int.min_value()]]
@@ -50,27 +42,24 @@ test "a path that leads to no error gives no verdict" {
 test "a timeout beneath a payment isn't safe to retry, even when it's asked about alone" {
   payment = chain_of(["payment", "timeout"]).with_public("order", "17")
   batch = batch_of([Error("timeout"), payment])
-  expect classify(batch, [0]) == verdict(busy, true, 3, kind_at("timeout", [0]))
+  expect classify(batch, [0]) == verdict_of(busy, true, 3, kind_at("timeout", [0]))
 
   paths: List<List<Int>> = [[1], [1, 0]]
   path = each(paths)
-  unpaid = verdict(unsure, false, 0, kind_at("timeout", [1, 0]))
+  unpaid = verdict_of(unsure, false, 0, kind_at("timeout", [1, 0]))
   expect classify(batch, path) == Verdict { ..unpaid, message: "Check order 17." }
 
   private = batch_of([Error("timeout"), payment.with_private("order", "17")])
   expect classify(private, path) == unpaid
 }
 
-fn payment_for(order: Str) -> Error { Error("payment").with_public("order", order) }
-fn timed_out(take error: Error) -> Error { error.caused_by(Error("timeout")) }
-
 test "the message for a payment inside another names its own order" {
   outer = each(payment_for("16"), Error("payment"))
   payments = outer.caused_by_all([timed_out(payment_for("17")), timed_out(payment_for("18"))])
-  second = verdict(unsure, false, 0, kind_at("timeout", [1, 0]))
+  second = verdict_of(unsure, false, 0, kind_at("timeout", [1, 0]))
   expect classify(payments, [1]) == Verdict { ..second, message: "Check order 18." }
 
-  first = verdict(unsure, false, 0, kind_at("timeout", [0, 0]))
+  first = verdict_of(unsure, false, 0, kind_at("timeout", [0, 0]))
   expect classify(payments, [0]) == Verdict { ..first, message: "Check order 17." }
   expect batch_table().classify(payments) == Verdict { ..first, message: "Check order 17." }
 }
@@ -89,36 +78,32 @@ test "a nearer error that doesn't fit the step doesn't give its order" {
 
 test "a payment beneath the cause doesn't give its order" {
   payments = payment_for("16").caused_by(Error("timeout").caused_by(timed_out(payment_for("18"))))
-  outer = verdict(unsure, false, 0, kind_at("timeout", [0]))
+  outer = verdict_of(unsure, false, 0, kind_at("timeout", [0]))
   expect batch_table().classify(payments) == Verdict { ..outer, message: "Check order 16." }
 }
 
 test "a part that's a bundle is as bad as its worst branch" {
-  expect classify(upload_with_folder([]), [1]) == verdict(busy, true, 2, http_at("503", [1, 1]))
+  expect classify(upload_with_folder([]), [1]) == verdict_of(busy, true, 2, http_at("503", [1, 1]))
 
   corrupt = upload_with_folder([Error("corrupt")])
-  expect classify(corrupt, [1]) == verdict(bug, false, none, kind_at("corrupt", [1, 2]))
+  expect classify(corrupt, [1]) == verdict_of(bug, false, none, kind_at("corrupt", [1, 2]))
   expect classify(each(upload_with_folder([]), corrupt), [1, 0])
-    == verdict(busy, true, 3, kind_at("timeout", [1, 0]))
+    == verdict_of(busy, true, 3, kind_at("timeout", [1, 0]))
 }
 
 test "a part's cause may be one of its wrappers" {
   batch = batch_of([http("400"), chain_of(["import", "disk"])])
-  expect classify(batch, [1, 0]) == verdict(rejected, false, 4, kind_at("import", [1]))
+  expect classify(batch, [1, 0]) == verdict_of(rejected, false, 4, kind_at("import", [1]))
   expect classify(Error("import").caused_by_all([Error("disk"), Error("disk")]), [1])
-    == verdict(rejected, false, 4, kind_at("import", []))
+    == verdict_of(rejected, false, 4, kind_at("import", []))
 }
 
 test "an opaque part gets a verdict, but no path beneath it does, whatever is there" {
   vendor = each(http("503"), http("503").caused_by(each(http("400"), Error("timeout"))))
   upload = upload_of([http("400"), vendor.as_opaque()])
-  expect classify(upload, [1]) == verdict(busy, true, 2, http_at("503", [1]))
+  expect classify(upload, [1]) == verdict_of(busy, true, 2, http_at("503", [1]))
   expect classify(upload, [1, 0]) is none
   expect classify(upload.as_opaque(), [1]) is none
-}
-
-fn by_rule(action: Action, rule_index: Size, take cause: Cause) -> Plan {
-  Plan { action, cause, rule_index }
 }
 
 test "each part has its own plan, for its own attempts" {

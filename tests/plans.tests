@@ -1,6 +1,6 @@
-import errortable { Action, Cause, Error, Plan, Rule, Table }
+import errortable { Error, Plan, Rule, Table }
 import ./fixtures { bug, busy, rejected }
-import ./helpers { batch_of, chain_of }
+import ./helpers { batch_of, by_rule, chain_of, http, http_at, kind_at }
 
 const retried = Rule { pattern: [], category: busy, can_retry: true }
 
@@ -25,29 +25,20 @@ fn plan(error: Error, attempts: Int, time_left_ms: Int? = none) -> Plan {
   table_with([]).plan(error, attempts, time_left_ms)
 }
 
-fn http(code: Str) -> Error { Error("http", code) }
 fn slow_write() -> Error { chain_of(["write", "timeout"]) }
-
-fn by_http(action: Action, rule_index: Size, code: Str, path: [Int]) -> Plan {
-  Plan { action, cause: Cause { kind: "http", code, path }, rule_index }
-}
-
-fn by_timeout(action: Action, path: [Int]) -> Plan {
-  Plan { action, cause: Cause { kind: "timeout", code: none, path }, rule_index: 2 }
-}
 
 test "the wait doubles up to the longest, until the limit is reached" {
   for done, wait_ms in [100, 200, 400, 500] {
-    expect plan(slow_write(), done + 1) == by_timeout(:retry(wait_ms), [0])
+    expect plan(slow_write(), done + 1) == by_rule(:retry(wait_ms), 2, kind_at("timeout", [0]))
   }
 
-  expect plan(slow_write(), each(5, 6)) == by_timeout(:out_of_attempts, [0])
+  expect plan(slow_write(), each(5, 6)) == by_rule(:out_of_attempts, 2, kind_at("timeout", [0]))
   expect table_with([]).classify(slow_write()).can_retry
 }
 
 test "a number of attempts below 1 counts as 1" {
   attempts = each(0, -1, Int.min_value())
-  expect plan(slow_write(), attempts) == by_timeout(:retry(100), [0])
+  expect plan(slow_write(), attempts) == by_rule(:retry(100), 2, kind_at("timeout", [0]))
 
   table = table_with([Rule { ..dns, attempt_limit: 1 }])
   expect table.plan(Error("dns"), attempts).action == :out_of_attempts
@@ -59,21 +50,21 @@ test "a plan names the mild branch that forbids a retry, where a verdict doesn't
   verdict = table_with([]).classify(batch)
   expect verdict.category == busy and not verdict.can_retry
   expect verdict.rule_index == 3 and verdict.cause.path == [0]
-  expect plan(batch, 1) == by_http(:forbidden, 0, "400", [2])
+  expect plan(batch, 1) == by_rule(:forbidden, 0, http_at("400", [2]))
 }
 
 test "among the branches that forbid a retry, the most severe is named" {
   batch = batch_of([http("503"), http("503"), http("400"), Error("corrupt")])
-  cause = Cause { kind: "corrupt", code: none, path: [3] }
+  cause = kind_at("corrupt", [3])
   expect plan(batch, 1) == Plan { action: :forbidden, cause, rule_index: none }
 }
 
 test "being forbidden comes before a limit, and a limit before the time left" {
   batch = batch_of([http("503"), slow_write()])
-  expect plan(batch.caused_by(http("400")), 5, 0) == by_http(:forbidden, 0, "400", [2])
-  expect plan(batch, 5, 0) == by_timeout(:out_of_attempts, [1, 0])
-  expect plan(batch, 4, each(0, -1, 1_600)) == by_http(:out_of_time(1_600), 3, "503", [0])
-  expect plan(batch, 4, 1_601) == by_http(:retry(1_600), 3, "503", [0])
+  expect plan(batch.caused_by(http("400")), 5, 0) == by_rule(:forbidden, 0, http_at("400", [2]))
+  expect plan(batch, 5, 0) == by_rule(:out_of_attempts, 2, kind_at("timeout", [1, 0]))
+  expect plan(batch, 4, each(0, -1, 1_600)) == by_rule(:out_of_time(1_600), 3, http_at("503", [0]))
+  expect plan(batch, 4, 1_601) == by_rule(:retry(1_600), 3, http_at("503", [0]))
 }
 
 test "without a limit, the longest wait goes on for any number of attempts" {
@@ -100,10 +91,10 @@ test "a limit of 1 stops the plan, but not the verdict" {
 
 test "the branch that asks for the longest wait is named, until another reaches its limit" {
   batch = batch_of([slow_write(), http("429").with_requested_wait(7_000)])
-  expect plan(batch, 1) == by_http(:retry(7_000), 1, "429", [1])
-  expect plan(batch, 1, 7_001) == by_http(:retry(7_000), 1, "429", [1])
-  expect plan(batch, 1, 7_000) == by_http(:out_of_time(7_000), 1, "429", [1])
-  expect plan(batch, 5, 7_000) == by_timeout(:out_of_attempts, [0, 0])
+  expect plan(batch, 1) == by_rule(:retry(7_000), 1, http_at("429", [1]))
+  expect plan(batch, 1, 7_001) == by_rule(:retry(7_000), 1, http_at("429", [1]))
+  expect plan(batch, 1, 7_000) == by_rule(:out_of_time(7_000), 1, http_at("429", [1]))
+  expect plan(batch, 5, 7_000) == by_rule(:out_of_attempts, 2, kind_at("timeout", [0, 0]))
 }
 
 fn write_through(proxy: Error) -> Error {
@@ -112,7 +103,7 @@ fn write_through(proxy: Error) -> Error {
 
 test "a request counts even if the rule didn't match its error, and has a shorter longest wait" {
   write = write_through(Error("proxy").with_requested_wait(2_000))
-  expect plan(write, 1) == by_timeout(:retry(2_000), [0, 0])
+  expect plan(write, 1) == by_rule(:retry(2_000), 2, kind_at("timeout", [0, 0]))
 }
 
 test "a request can't shorten the rule's wait" {
@@ -122,31 +113,32 @@ test "a request can't shorten the rule's wait" {
     Error("proxy").with_requested_wait(2_000).with_requested_wait(50),
   )
 
-  expect plan(write_through(proxy), 1) == by_timeout(:retry(100), [0, 0])
+  expect plan(write_through(proxy), 1) == by_rule(:retry(100), 2, kind_at("timeout", [0, 0]))
 }
 
 test "a request beneath the cause counts, however large it is" {
   error = http("503").caused_by(Error("proxy").with_requested_wait(Int.max_value()))
-  expect plan(error, 1) == by_http(:retry(Int.max_value()), 3, "503", [])
+  expect plan(error, 1) == by_rule(:retry(Int.max_value()), 3, http_at("503", []))
   expect plan(error, 1, Int.max_value()).action == :out_of_time(Int.max_value())
 }
 
 test "an opaque error's own request counts, but nothing beneath it does" {
   hidden = [http("400"), http("429").with_requested_wait(60_000)]
   vendor = http("503").as_opaque().with_requested_wait(300).caused_by_all(hidden)
-  expect plan(vendor, 1) == by_http(:retry(300), 3, "503", [])
-  expect plan(vendor, 2) == by_http(:retry(400), 3, "503", [])
+  expect plan(vendor, 1) == by_rule(:retry(300), 3, http_at("503", []))
+  expect plan(vendor, 2) == by_rule(:retry(400), 3, http_at("503", []))
 }
 
 test "a bundle's request is on all its branches, which then tie as for a verdict" {
   batch = batch_of([http("503"), slow_write()]).with_requested_wait(5_000)
-  expect plan(batch, 1) == by_timeout(:retry(5_000), [1, 0])
-  expect plan(batch.caused_by(slow_write()), 1) == by_timeout(:retry(5_000), [1, 0])
+  expect plan(batch, 1) == by_rule(:retry(5_000), 2, kind_at("timeout", [1, 0]))
+  expect plan(batch.caused_by(slow_write()), 1)
+    == by_rule(:retry(5_000), 2, kind_at("timeout", [1, 0]))
 }
 
 test "a request isn't passed on to a sibling" {
   batch = batch_of([http("503").with_requested_wait(5_000), slow_write()])
-  expect plan(batch, 1) == by_http(:retry(5_000), 3, "503", [0])
+  expect plan(batch, 1) == by_rule(:retry(5_000), 3, http_at("503", [0]))
 }
 
 test "asking for a wait doesn't make an error retryable" {

@@ -1,6 +1,6 @@
-import errortable { Error, Rule, Table }
-import ./fixtures { bug, busy, outage }
-import ./helpers { batch_of }
+import errortable { Error, Rule, Table, Verdict }
+import ./fixtures { batch_table, bug, busy, outage, unsure }
+import ./helpers { batch_of, kind_at, payment_for, timed_out, verdict_of }
 
 fn message_for(error: Error) -> Text {
   rules = [
@@ -43,6 +43,24 @@ test "each earlier step takes the nearest error above the one that the next step
   var error = Error("timeout")
   for wrapper in reverse wrappers { error = wrapper.caused_by(error) }
   expect Table([rule], otherwise: bug).classify(error).message == "B: check order 2."
+}
+
+test "a payment with no public order isn't given that of the payment around it" {
+  inner = each(Error("payment"), Error("payment").with_private("order", "18"))
+  payments = payment_for("16").caused_by(timed_out(inner))
+  expect batch_table().classify(payments).message == unsure.message
+}
+
+test "a nearer error that doesn't fit the step doesn't give its order" {
+  proxy = timed_out(Error("proxy").with_public("order", "99"))
+  payments = payment_for("16").caused_by(payment_for("18").caused_by(proxy))
+  expect batch_table().classify(payments).message == "Check order 18."
+}
+
+test "a payment beneath the cause doesn't give its order" {
+  payments = payment_for("16").caused_by(Error("timeout").caused_by(timed_out(payment_for("18"))))
+  outer = verdict_of(unsure, false, 0, kind_at("timeout", [0]))
+  expect batch_table().classify(payments) == Verdict { ..outer, message: "Check order 16." }
 }
 
 test "a private field is treated just as a missing one" {

@@ -64,24 +64,6 @@ test "the message for a payment inside another names its own order" {
   expect batch_table().classify(payments) == Verdict { ..first, message: "Check order 17." }
 }
 
-test "a payment with no public order isn't given that of the payment around it" {
-  inner = each(Error("payment"), Error("payment").with_private("order", "18"))
-  payments = payment_for("16").caused_by(timed_out(inner))
-  expect batch_table().classify(payments).message == unsure.message
-}
-
-test "a nearer error that doesn't fit the step doesn't give its order" {
-  proxy = timed_out(Error("proxy").with_public("order", "99"))
-  payments = payment_for("16").caused_by(payment_for("18").caused_by(proxy))
-  expect batch_table().classify(payments).message == "Check order 18."
-}
-
-test "a payment beneath the cause doesn't give its order" {
-  payments = payment_for("16").caused_by(Error("timeout").caused_by(timed_out(payment_for("18"))))
-  outer = verdict_of(unsure, false, 0, kind_at("timeout", [0]))
-  expect batch_table().classify(payments) == Verdict { ..outer, message: "Check order 16." }
-}
-
 test "a part that's a bundle is as bad as its worst branch" {
   expect classify(upload_with_folder([]), [1]) == verdict_of(busy, true, 2, http_at("503", [1, 1]))
 

@@ -32,6 +32,8 @@ test "an item that only has to wait isn't treated as a rejected one" {
     != items_to_resend(upload_table(), rejected_upload, 1, 5_000)
 }
 
+// The demo's rules all stop after three attempts. This needs one item to run out of attempts while
+// another is still queued, so it uses a table whose timeouts have no limit.
 test "each queued item has its own wait, and one that's out of attempts isn't queued" {
   upload = Error("upload").caused_by_all([
     Error("http", "503"),
@@ -57,19 +59,13 @@ fn opaque_batch(kind: Str) -> Error {
 
 test "a batch that's opaque, or has no causes, may be retried as a whole" {
   batch = each(opaque_batch("timeout"), Error("timeout"))
-  expect items_to_resend(batch_table(), batch, 1, 5_000) is :whole(plan)
-    and plan.action == :retry(50)
+  expect items_to_resend(upload_table(), batch, 1, 5_000) is :whole(plan)
+    and plan.action == :retry(100)
 }
 
 test "an opaque batch may be forbidden as a whole" {
-  expect items_to_resend(batch_table(), opaque_batch("upload"), 1, 5_000) is :whole(plan)
+  expect items_to_resend(upload_table(), opaque_batch("upload"), 1, 5_000) is :whole(plan)
     and plan.action == :forbidden
-}
-
-test "a batch that's handled as a whole has no answer for an item" {
-  batch = each(opaque_batch("timeout"), Error("timeout"), opaque_batch("upload"))
-  expect batch_table().classify_part(batch, [0]) is none
-  expect batch_table().plan_part(batch, [0], 1, 5_000) is none
 }
 
 type Trouble = upload | unavailable | bad_request | timeout | slow_commit | corrupt

@@ -131,3 +131,10 @@ test "an opaque part gets a plan, but no path beneath it does" {
   expect plan(upload, [1], 1) == by_rule(:retry(100), 2, http_at("503", [1]))
   expect plan(upload, [1, 0], 1) is none
 }
+
+test "a batch that's opaque, or has no causes, has no answer for an item" {
+  opaque = Error(each("timeout", "upload")).as_opaque().caused_by_all([http("503"), http("503")])
+  batch = each(opaque, Error("timeout"))
+  expect classify(batch, [0]) is none
+  expect plan(batch, [0], 1, 5_000) is none
+}

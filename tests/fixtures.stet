@@ -36,3 +36,5 @@ pub const batch_rules: List<Rule> = [
 ]
 
 pub fn batch_table() -> Table { Table(batch_rules, otherwise: bug) }
+
+pub fn table_for(rule: Rule) -> Table { Table([rule], otherwise: bug) }

@@ -1,5 +1,5 @@
 import errortable { Error, Rule, Table, Verdict }
-import ./fixtures { batch_table, bug, busy, outage, unsure }
+import ./fixtures { batch_table, bug, busy, outage, payment_rule, table_for, unsure }
 import ./helpers { batch_of, kind_at, payment_for, timed_out, verdict_of }
 
 fn message_for(error: Error) -> Text {
@@ -42,7 +42,7 @@ test "each earlier step takes the nearest error above the one that the next step
 
   var error = Error("timeout")
   for wrapper in reverse wrappers { error = wrapper.caused_by(error) }
-  expect Table([rule], otherwise: bug).classify(error).message == "B: check order 2."
+  expect table_for(rule).classify(error).message == "B: check order 2."
 }
 
 test "a payment with no public order isn't given that of the payment around it" {
@@ -89,12 +89,61 @@ test "an opaque error's own public fields are shown, but not its causes'" {
 test "no message shows a requested wait" {
   rule = Rule { pattern: [], category: busy, message: `Wait {requested_wait_ms} ms.` }
   error = Error("http").with_requested_wait(300)
-  expect Table([rule], otherwise: bug).classify(error).message == busy.message
+  expect table_for(rule).classify(error).message == busy.message
 }
 
 test "without a message or a rule, the category's message is used" {
   expect message_for(Error("timeout")) == busy.message
   expect message_for(Error("mystery")) == bug.message
+}
+
+test "the spaces in a placeholder belong to its name" {
+  table = table_for(Rule { ..payment_rule, message: `Order { order }.` })
+  expect table.classify(timed_out(payment_for("17"))).message == unsure.message
+
+  spaced = Error("payment").with_public(" order ", "17")
+  expect table.classify(timed_out(spaced)).message == "Order 17."
+}
+
+test "an empty field isn't a missing one" {
+  table = table_for(Rule { ..payment_rule, message: `Order {order}.` })
+  payment = payment_for("17").caused_by(Error("timeout").with_public("order", ""))
+  expect table.classify(payment).message == "Order ."
+}
+
+test "an empty message isn't a missing one, and a category's is used as it's written" {
+  payment = timed_out(payment_for("17"))
+  expect table_for(Rule { ..payment_rule, message: "" }).classify(payment).message == ""
+  expect table_for(Rule { ..payment_rule, message: none }).classify(payment).message
+    == `Ask about {order} }}`
+}
+
+test "an empty pattern takes just the end of the branch" {
+  table = table_for(Rule { pattern: [], category: busy, message: `{file} failed.` })
+  write = write_of("a.png").caused_by(Error("disk").with_public("file", "b.png"))
+  by_disk = verdict_of(busy, false, 0, kind_at("disk", [0]))
+  expect table.classify(write) == Verdict { ..by_disk, message: "b.png failed." }
+  expect table.classify(write_of("a.png").caused_by(Error("disk"))) == by_disk
+
+  by_write = verdict_of(busy, false, 0, kind_at("write", []))
+  expect table.classify(write.as_opaque()) == Verdict { ..by_write, message: "a.png failed." }
+}
+
+fn three_payments(take second: Error) -> Error {
+  payment_for("1").with_public("shop", "A").caused_by(second.caused_by(timed_out(payment_for("3"))))
+}
+
+test "a repeated step takes the nearest errors, and one that's passed over gives no field" {
+  table = table_for(Rule {
+    pattern: [:kind("payment"), :kind("payment"), :kind("timeout")],
+    category: unsure,
+    message: `{shop}: order {order}.`,
+  })
+
+  unpaid = verdict_of(unsure, false, 0, kind_at("timeout", [0, 0, 0]))
+  expect table.classify(three_payments(payment_for("2").with_public("shop", "B")))
+    == Verdict { ..unpaid, message: "B: order 3." }
+  expect table.classify(three_payments(payment_for("2"))) == unpaid
 }
 
 test "a table with a malformed message is refused" {

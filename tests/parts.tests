@@ -1,5 +1,5 @@
-import errortable { Error, Plan, Verdict }
-import ./fixtures { batch_table, bug, busy, rejected, unsure }
+import errortable { Error, Plan, Rule, Table, Verdict }
+import ./fixtures { batch_table, bug, busy, rejected, table_for, unsure, upload_rule }
 import ./helpers {
   batch_of, by_rule, chain_of, http, http_at, kind_at, payment_for, timed_out, upload_of,
   verdict_of,
@@ -137,4 +137,43 @@ test "a batch that's opaque, or has no causes, has no answer for an item" {
   batch = each(opaque, Error("timeout"))
   expect classify(batch, [0]) is none
   expect plan(batch, [0], 1, 5_000) is none
+}
+
+test "an item with an empty code isn't treated as one with no code" {
+  table = table_for(Rule { pattern: [:code("")], category: busy, can_retry: true })
+  batch = batch_of([http(""), Error("http")])
+  expect table.classify_part(batch, [0]) == verdict_of(busy, true, 0, http_at("", [0]))
+  expect table.classify_part(batch, [1]) == verdict_of(bug, false, none, kind_at("http", [1]))
+}
+
+test "with no time left, a part is still forbidden or out of attempts first" {
+  table = table_for(upload_rule)
+  upload = upload_of([Error("corrupt"), http("503")])
+  expect table.plan_part(upload, [0], 1, -1)
+    == Plan { action: :forbidden, cause: kind_at("corrupt", [0]), rule_index: none }
+  expect table.plan_part(upload, [1], 1, -1) == by_rule(:out_of_time(100), 0, http_at("503", [1]))
+  expect table.plan_part(upload, [1], 3, -1) == by_rule(:out_of_attempts, 0, http_at("503", [1]))
+}
+
+test "an opaque part has its own field and wait, and not those beneath it" {
+  table = table_for(upload_rule)
+  secret = Error("timeout").with_public("bucket", "secret").with_requested_wait(60_000)
+  vault = http("503").as_opaque().with_public("bucket", "vault").with_requested_wait(3_000)
+  upload = upload_of([http("503"), vault.caused_by(secret)])
+    .with_public("bucket", "photos")
+    .with_requested_wait(2_000)
+
+  expect table.classify_part(upload, [0])?.message == "photos is busy."
+  expect table.plan_part(upload, [0], 1, 3_000)?.action == :retry(2_000)
+  expect table.classify_part(upload, [1])?.message == "vault is busy."
+  expect table.plan_part(upload, [1], 1, 3_000)?.action == :out_of_time(3_000)
+}
+
+test "with no rules, a part's cause is the end of its first branch" {
+  table = Table([], otherwise: bug)
+  folder = Error("folder").caused_by_all([chain_of(["write", "disk"]), Error("timeout")])
+  batch = batch_of([Error("timeout"), folder])
+  cause = kind_at("disk", [1, 0, 0])
+  expect table.classify_part(batch, [1]) == verdict_of(bug, false, none, cause)
+  expect table.plan_part(batch, [1], 1) == Plan { action: :forbidden, cause, rule_index: none }
 }

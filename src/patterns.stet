@@ -51,7 +51,7 @@ pub fn matches_by_line(pattern: [Step], lines: [Line]) -> List<Bool> {
 // empty pattern, it's that of the chain's last error. The pattern has to match.
 pub fn cause_depth(pattern: [Step], chain: [Face]) -> Size {
   proved require chain.size > 0 and appears_in(pattern, chain)
-  claim result == depth_of_cause(pattern, chain)
+  claim result == cause_depth_spec(pattern, chain)
 
   if pattern.is_empty() { return chain.size - 1 }
 
@@ -71,9 +71,9 @@ pub fn cause_depth(pattern: [Step], chain: [Face]) -> Size {
 // Returns the errors that a pattern's steps take, outermost first. The last step takes the cause,
 // and each earlier one takes the nearest error that fits, since one further out may be about
 // something else.
-pub fn matched_faces(pattern: [Step], chain: [Face]) -> List<Face> {
+pub fn taken_faces(pattern: [Step], chain: [Face]) -> List<Face> {
   proved require chain.size > 0 and appears_in(pattern, chain)
-  claim identical(result, errors_for_message(pattern, chain))
+  claim identical(result, taken_faces_spec(pattern, chain))
 
   var depth = cause_depth(pattern, chain)
   var faces: List<Face> = [chain[depth]]
@@ -85,7 +85,7 @@ pub fn matched_faces(pattern: [Step], chain: [Face]) -> List<Face> {
     invariant depth < chain.size and nearest_fits(pattern[..at], chain[..depth]).size == at
     invariant identical(
       nearest_fits(pattern[..at], chain[..depth]) + faces.reversed(),
-      errors_for_message(pattern, chain),
+      taken_faces_spec(pattern, chain),
     )
 
     depth = chain[..depth].find_last_where(face => step.matches(face)) else never
@@ -97,13 +97,13 @@ pub fn matched_faces(pattern: [Step], chain: [Face]) -> List<Face> {
 }
 
 // Returns true if `general` matches every chain that `specific` does.
-pub fn covers(general: [Step], specific: [Step]) -> Bool {
-  claim result == hides(general, specific)
+pub fn hides(general: [Step], specific: [Step]) -> Bool {
+  claim result == hides_spec(general, specific)
 
   var covered = 0
   for at, step in specific {
     invariant every count in 0..=general.size {
-      hides(general[..count], specific[..at]) == (count <= covered)
+      hides_spec(general[..count], specific[..at]) == (count <= covered)
     }
 
     if covered < general.size and general[covered].covers(step) { covered += 1 }
@@ -117,9 +117,10 @@ fn Step.covers(self, other: Step) -> Bool {
   self == other or self == :kind(kind) or self == :code(code)
 }
 
-// The claims are written in terms of these definitions, which are never compiled.
+// The claims are written in terms of these definitions, which are never compiled. One that
+// defines a function above has that function's name, with `_spec` after it.
 
-pub spec fn describes(step: Step, face: Face) -> Bool {
+pub spec fn matches_spec(step: Step, face: Face) -> Bool {
   match step {
     :kind(kind) => kind == face.kind
     :code(code) => face.code is some(actual) and code == actual
@@ -133,18 +134,20 @@ pub spec fn appears_in(pattern: [Step], chain: [Face]) -> Bool {
   face = chain.last() else return false
   above = chain[..chain.size - 1]
   appears_in(pattern, above)
-    or (describes(step, face) and appears_in(pattern[..pattern.size - 1], above))
+    or (matches_spec(step, face) and appears_in(pattern[..pattern.size - 1], above))
 }
 
-// Whether each of the general steps can be given its own specific one that implies it, in order.
-pub spec fn hides(general: [Step], specific: [Step]) -> Bool {
+// Whether each of the general steps can be given its own specific one that it covers, in order.
+pub spec fn hides_spec(general: [Step], specific: [Step]) -> Bool {
   wide = general.last() else return true
   narrow = specific.last() else return false
   earlier = specific[..specific.size - 1]
-  hides(general, earlier) or (implies(narrow, wide) and hides(general[..general.size - 1], earlier))
+  hides_spec(general, earlier)
+    or (covers_spec(wide, narrow) and hides_spec(general[..general.size - 1], earlier))
 }
 
-spec fn implies(narrow: Step, wide: Step) -> Bool {
+// Whether the wide step matches every error that the narrow one does.
+spec fn covers_spec(wide: Step, narrow: Step) -> Bool {
   match wide {
     :kind(kind) => narrow is :kind(named) | :kind_and_code(named, _) and named == kind
     :code(code) => narrow is :code(named) | :kind_and_code(_, named) and named == code
@@ -158,21 +161,21 @@ pub spec fn steps_found(pattern: [Step], chain: [Face]) -> Int {
 
   face = chain.last() else return 0
   found = steps_found(pattern, chain[..chain.size - 1])
-  if found < pattern.size and describes(pattern[found], face) { found + 1 } else { found }
+  if found < pattern.size and matches_spec(pattern[found], face) { found + 1 } else { found }
 }
 
 // The depths of the errors that those steps take.
 spec fn depths_found(pattern: [Step], chain: [Face]) -> [Int] {
   claim result.size == steps_found(pattern, chain)
   claim every i, depth in result {
-    0 <= depth < chain.size and describes(pattern[i], chain[depth])
+    0 <= depth < chain.size and matches_spec(pattern[i], chain[depth])
   }
 
   claim every i in 1..result.size { result[i - 1] < result[i] }
 
   face = chain.last() else return []
   found = depths_found(pattern, chain[..chain.size - 1])
-  if found.size < pattern.size and describes(pattern[found.size], face) {
+  if found.size < pattern.size and matches_spec(pattern[found.size], face) {
     found + [chain.size - 1]
   } else {
     found
@@ -180,7 +183,7 @@ spec fn depths_found(pattern: [Step], chain: [Face]) -> [Int] {
 }
 
 // The depth of a verdict's cause, which is the outermost error that the last step can take.
-pub spec fn depth_of_cause(pattern: [Step], chain: [Face]) -> Int? {
+pub spec fn cause_depth_spec(pattern: [Step], chain: [Face]) -> Int? {
   claim if result is some(depth) { 0 <= depth < chain.size }
 
   if pattern.size == 0 and chain.size > 0 { return chain.size - 1 }
@@ -188,8 +191,8 @@ pub spec fn depth_of_cause(pattern: [Step], chain: [Face]) -> Int? {
 }
 
 // The errors whose public fields a message may show, outermost first. The last is the cause.
-pub spec fn errors_for_message(pattern: [Step], chain: [Face]) -> [Face] {
-  depth = depth_of_cause(pattern, chain) else return []
+pub spec fn taken_faces_spec(pattern: [Step], chain: [Face]) -> [Face] {
+  depth = cause_depth_spec(pattern, chain) else return []
   nearest_fits(pattern[..max(pattern.size - 1, 0)], chain[..depth]) + [chain[depth]]
 }
 
@@ -198,7 +201,7 @@ pub spec fn nearest_fits(steps: [Step], chain: [Face]) -> [Face] {
   decreases chain.size
 
   step = steps.last() else return []
-  depth = chain.find_last_where(face => describes(step, face)) else return []
+  depth = chain.find_last_where(face => matches_spec(step, face)) else return []
   nearest_fits(steps[..steps.size - 1], chain[..depth]) + [chain[depth]]
 }
 
@@ -237,7 +240,7 @@ pub proof fn earlier_steps_fit_above_the_cause(pattern: [Step], chain: [Face]) {
   require chain.size > 0, appears_in(pattern, chain)
   decreases chain.size
 
-  claim depth_of_cause(pattern, chain) is some(depth)
+  claim cause_depth_spec(pattern, chain) is some(depth)
     and appears_in(pattern[..max(pattern.size - 1, 0)], chain[..depth])
 
   above = chain[..chain.size - 1]
@@ -256,7 +259,7 @@ pub proof fn nearest_fits_stay_inside(steps: [Step], outer: [Face], inner: [Face
   claim nearest_fits(steps, inner).size == steps.size
 
   if steps.last() is some(step) and inner.last() is some(face) {
-    left = if describes(step, face) { steps[..steps.size - 1] } else { steps }
+    left = if matches_spec(step, face) { steps[..steps.size - 1] } else { steps }
     above = inner[..inner.size - 1]
     earliest_matches_suffice(steps, above, steps.size)
     nearest_fits_stay_inside(left, outer, above)
@@ -266,7 +269,7 @@ pub proof fn nearest_fits_stay_inside(steps: [Step], outer: [Face], inner: [Face
 // A pattern that hides another matches every chain that the other does, so refusing the later rule
 // takes nothing from a user.
 pub proof fn hidden_patterns_add_nothing(general: [Step], specific: [Step], chain: [Face]) {
-  require hides(general, specific), appears_in(specific, chain)
+  require hides_spec(general, specific), appears_in(specific, chain)
   decreases chain.size
 
   claim appears_in(general, chain)
@@ -276,7 +279,7 @@ pub proof fn hidden_patterns_add_nothing(general: [Step], specific: [Step], chai
     earlier = specific[..specific.size - 1]
     if appears_in(specific, above) {
       hidden_patterns_add_nothing(general, specific, above)
-    } else if hides(general, earlier) {
+    } else if hides_spec(general, earlier) {
       hidden_patterns_add_nothing(general, earlier, above)
     } else {
       hidden_patterns_add_nothing(general[..general.size - 1], earlier, above)
@@ -308,7 +311,7 @@ pub proof fn other_patterns_add_something(general: [Step], specific: [Step], fil
   decreases specific.size
 
   claim appears_in(specific, example_of(specific, filler))
-  claim appears_in(general, example_of(specific, filler)) == hides(general, specific)
+  claim appears_in(general, example_of(specific, filler)) == hides_spec(general, specific)
 
   if specific.size > 0 {
     other_patterns_add_something(general, specific[..specific.size - 1], filler)

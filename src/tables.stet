@@ -20,9 +20,9 @@ import ./outline {
   placed_branches, part_outline_has_the_branches, part_has_its_own_branches, wrappers_of,
 }
 import ./patterns {
-  Step, appears_in, cause_depth, covers, depth_of_cause, describes,
-  earlier_steps_fit_above_the_cause, earliest_matches_suffice, errors_for_message, hides,
-  matched_faces, matches_by_line, nearest_fits_stay_inside, steps_found,
+  Step, appears_in, cause_depth, hides, cause_depth_spec, matches_spec,
+  earlier_steps_fit_above_the_cause, earliest_matches_suffice, taken_faces_spec, hides_spec,
+  taken_faces, matches_by_line, nearest_fits_stay_inside, steps_found,
 }
 import ./schedules { Schedule }
 import ./templates { Template, can_fill, filled_in, is_well_formed, tokens_in }
@@ -76,7 +76,7 @@ pub data Verdict {
   // This is the only part of a verdict that's meant for the public.
   message: Text,
   can_retry: Bool,
-  // The error that matched the rule's last step, or the end of the branch if there are no steps.
+  // The error that the rule's last step took, or the end of the branch if there are no steps.
   cause: Cause,
   // The position of the rule that gave the category, or none if that branch matched no rule.
   rule_index: Size?,
@@ -160,7 +160,7 @@ fn check_order(rules: [Rule]) {
   }
 
   for index, rule in rules {
-    if rules[..index].find_where(earlier => covers(earlier.pattern, rule.pattern))
+    if rules[..index].find_where(earlier => hides(earlier.pattern, rule.pattern))
         is some(hidden_by) {
       fail TableError.unreachable_rule(index, hidden_by)
     }
@@ -255,7 +255,7 @@ fn Table.verdict_for(self, row_index: Size, lines: [Line], can_retry: Bool) -> V
   chain = last_chain(lines)
   Verdict {
     category: row.category,
-    message: row.template?.fill(matched_faces(row.pattern, chain.faces)) else row.category.message,
+    message: row.template?.fill(taken_faces(row.pattern, chain.faces)) else row.category.message,
     can_retry,
     cause: row.cause_in(chain),
     rule_index: @rule_index_of(row_index),
@@ -358,7 +358,7 @@ spec fn hides_no_rule(rules: [Rule]) -> Bool {
 }
 
 spec fn is_hidden_by(rules: [Rule], index: Int, earlier: Int) -> Bool {
-  0 <= earlier < index < rules.size and hides(rules[earlier].pattern, rules[index].pattern)
+  0 <= earlier < index < rules.size and hides_spec(rules[earlier].pattern, rules[index].pattern)
 }
 
 // Whether two different categories have this name.
@@ -412,25 +412,26 @@ spec fn Table.rows_for(self, found: [Branch]) -> [Int] {
   found.map(branch => @first_match(branch.faces, 0))
 }
 
-// Whether a verdict's message and cause come from the errors that this branch's rule matches.
+// Whether a verdict's message and cause come from the errors that the steps of this branch's
+// rule take.
 spec fn Table.reports_on(self, branch: Branch, verdict: Verdict) -> Bool {
   row = @rows[@first_match(branch.faces, 0)]
-  verdict.message == message_of(row, errors_for_message(row.pattern, branch.faces))
+  verdict.message == message_of(row, taken_faces_spec(row.pattern, branch.faces))
     and @is_cause_on(branch, verdict.cause)
 }
 
 spec fn Table.is_cause_on(self, branch: Branch, cause: Cause) -> Bool {
   row = @rows[@first_match(branch.faces, 0)]
-  depth = depth_of_cause(row.pattern, branch.faces) else return false
+  depth = cause_depth_spec(row.pattern, branch.faces) else return false
   cause.kind == branch.faces[depth].kind
     and cause.code == branch.faces[depth].code
     and depth <= branch.path.size
     and cause.path == branch.path[..depth]
 }
 
-spec fn message_of(row: Row, matched: [Face]) -> [u8] {
-  if row.template is some(template) and can_fill(template.tokens(), matched) {
-    filled_in(template.tokens(), matched)
+spec fn message_of(row: Row, taken: [Face]) -> [u8] {
+  if row.template is some(template) and can_fill(template.tokens(), taken) {
+    filled_in(template.tokens(), taken)
   } else {
     row.category.message
   }

@@ -81,7 +81,7 @@ test "a wrapper that no rule mentions changes nothing" {
   expect storage_table().classify(error).rule_index == 1
 }
 
-test "the cause is the error that matched the last step, in the most severe branch" {
+test "the cause is the error that the last step took, in the most severe branch" {
   timeout = Error("timeout", "110").with_private("host", "db7").caused_by(Error("socket"))
   batch = batch_of([Error("parse"), Error("write").caused_by(timeout)])
   cause = storage_table().classify(batch).cause

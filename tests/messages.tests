@@ -18,7 +18,7 @@ fn message_for(error: Error) -> Text {
 
 fn write_of(file: Str) -> Error { Error("write").with_public("file", file) }
 
-test "a message is filled from the errors that the rule matched, innermost first" {
+test "a message is filled from the errors that the rule's steps took, innermost first" {
   expect message_for(write_of("a.txt").caused_by(Error("timeout"))) == "a.txt is slow."
 
   timeout = Error("timeout").with_public("file", "b.txt")
@@ -71,7 +71,7 @@ test "a private field is treated just as a missing one" {
   expect message_for(write_of("a.txt").caused_by(timeout)) == "a.txt is slow."
 }
 
-test "a field of an unmatched wrapper or of another branch isn't used" {
+test "a field of a wrapper that no step took, or of another branch, isn't used" {
   wrapper = Error("tls").with_public("file", "cert.pem").caused_by(Error("timeout"))
   expect message_for(Error("write").caused_by(wrapper)) == outage.message
 

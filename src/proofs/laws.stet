@@ -58,7 +58,7 @@ pub proof fn siblings_excuse_nothing(table: Table, bundle: Error, position: Int,
 
 spec fn Table.mentions(self, error: Error) -> Bool {
   any row in @rows {
-    any step in row.pattern { describes(step, face_of(error)) }
+    any step in row.pattern { matches_spec(step, face_of(error)) }
   }
 }
 
@@ -149,7 +149,7 @@ pub proof fn the_path_leads_to_the_cause(table: Table, error: Error) {
     and cause.kind == verdict.cause.kind
     and cause.code == verdict.cause.code
     and if pattern.last() is some(step) {
-      describes(step, face_of(cause))
+      matches_spec(step, face_of(cause))
     } else {
       is_branch_end(cause)
     }

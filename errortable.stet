@@ -9,15 +9,17 @@ must terminate
 
 import ./src/errors
 import ./src/patterns
+import ./src/refusals
+import ./src/rules
 import ./src/tables
 
 pub type Error = errors.Error
 pub type Step = patterns.Step
-pub type Category = tables.Category
-pub type Rule = tables.Rule
+pub type Category = rules.Category
+pub type Rule = rules.Rule
 pub type Table = tables.Table
 pub type Verdict = tables.Verdict
 pub type Cause = tables.Cause
 pub type Plan = tables.Plan
 pub type Action = tables.Action
-pub type TableError = tables.TableError
+pub type TableError = refusals.TableError

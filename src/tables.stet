@@ -20,53 +20,16 @@ import ./outline {
   placed_branches, part_outline_has_the_branches, part_has_its_own_branches, wrappers_of,
 }
 import ./patterns {
-  Step, appears_in, cause_depth, hides, cause_depth_spec, matches_spec,
-  earlier_steps_fit_above_the_cause, earliest_matches_suffice, taken_faces_spec, hides_spec,
-  taken_faces, matches_by_line, nearest_fits_stay_inside, steps_found,
+  Step, appears_in, cause_depth, cause_depth_spec, matches_spec, earlier_steps_fit_above_the_cause,
+  earliest_matches_suffice, taken_faces_spec, taken_faces, matches_by_line,
+  nearest_fits_stay_inside, steps_found,
 }
+import ./refusals {
+  TableError, check_categories, check_order, has_fault, is_valid_table, schedule_of,
+}
+import ./rules { Category, Rule }
 import ./schedules { Schedule }
-import ./templates { Template, can_fill, filled_in, is_well_formed, tokens_in }
-
-// A higher severity is worse. The message is plain text, and has to be safe to show to anyone.
-pub data Category { name: Text, severity: Int, message: Text }
-
-pub data Rule {
-  // An empty pattern matches every branch.
-  pattern: List<Step>,
-  category: Category,
-  can_retry: Bool = false,
-  // Here {name} stands for a public field of an error that a step took, innermost first. The last
-  // step takes the cause, and each earlier one the nearest error that fits above the next step's.
-  // If none of them has it as a public field, the category's message is used instead.
-  message: Text? = none,
-  // The rest is only for plans, and only for a rule that allows a retry. The limit counts the first
-  // attempt.
-  attempt_limit: Int? = none,
-  // The wait after one attempt. It doubles with each further one, up to the longest.
-  first_wait_ms: Int = 0,
-  // If this is none, it's the same as the first.
-  longest_wait_ms: Int? = none,
-}
-
-// Each number is a position in the list of rules, counted from 0.
-pub type TableError =
-  | bad_message(rule_index: Size)
-  | unreachable_rule(rule_index: Size, hidden_by: Size)
-  | conflicting_category(name: Text)
-  | bad_retry(rule_index: Size)
-
-TableError is Shown {
-  fn text(self) -> Text {
-    match self {
-      :bad_message(index) => "the message of rules[{index}] has a stray brace or an empty name"
-      :unreachable_rule(index, earlier) =>
-        "rules[{index}] has to come before rules[{earlier}], which matches all that it does"
-      :conflicting_category(name) => "two different categories are named {name}"
-      :bad_retry(index) =>
-        "rules[{index}] has a limit or a wait that's out of range, or that needs can_retry"
-    }
-  }
-}
+import ./templates { Template, can_fill, filled_in, tokens_in }
 
 // The error that's responsible for a verdict. Give the path to `Error.cause_at` to get all of it.
 pub data Cause { kind: Text, code: Text?, path: List<Int> }
@@ -125,7 +88,7 @@ pub fn Table.new(rules: [Rule], otherwise: Category) -> Table fails TableError {
       category: rule.category,
       can_retry: rule.can_retry,
       template,
-      schedule: rule.schedule() else fail TableError.bad_retry(index),
+      schedule: schedule_of(rule) else fail TableError.bad_retry(index),
     })
   }
 
@@ -138,57 +101,6 @@ pub fn Table.new(rules: [Rule], otherwise: Category) -> Table fails TableError {
   })
 
   Table { rows }
-}
-
-// Returns none if the rule's limit or waits make no sense.
-fn Rule.schedule(self) -> Schedule? {
-  longest_wait_ms = @longest_wait_ms else @first_wait_ms
-  if @attempt_limit is some(limit) and limit < 1 { return none }
-  if not 0 <= @first_wait_ms <= longest_wait_ms { return none }
-
-  // Whoever wrote this probably expected a retry, and would never get one.
-  if not @can_retry and (@attempt_limit is not none or longest_wait_ms > 0) { return none }
-  Schedule { attempt_limit: @attempt_limit, first_wait_ms: @first_wait_ms, longest_wait_ms }
-}
-
-// A rule that can never be picked is a dangerous mistake. If "retry a timeout" came first, then
-// "don't retry a timeout beneath a payment" would be ignored, and someone would be charged twice.
-fn check_order(rules: [Rule]) {
-  claim succeeds == hides_no_rule(rules)
-  claim if fails fault {
-    fault is :unreachable_rule(index, earlier) and is_hidden_by(rules, index, earlier)
-  }
-
-  for index, rule in rules {
-    if rules[..index].find_where(earlier => hides(earlier.pattern, rule.pattern))
-        is some(hidden_by) {
-      fail TableError.unreachable_rule(index, hidden_by)
-    }
-  }
-}
-
-// If a name stood for two categories, a caller that compares a verdict with one would miss the
-// other.
-fn check_categories(rules: [Rule], otherwise: Category) {
-  claim succeeds == every name: Text { not is_ambiguous(rules, otherwise, name) }
-  claim if fails fault {
-    fault is :conflicting_category(name) and is_ambiguous(rules, otherwise, name)
-  }
-
-  var by_name = Map<Text, Category>()
-  by_name[otherwise.name] = otherwise
-  for at, rule in rules {
-    invariant by_name.get(otherwise.name) == otherwise
-    invariant every i in 0..at { by_name.get(rules[i].category.name) == rules[i].category }
-    invariant every name, known in by_name {
-      known.name == name and (known == otherwise or any i in 0..at { rules[i].category == known })
-    }
-
-    category = rule.category
-    if by_name.get_or_insert(category.name, category) != category {
-      fail TableError.conflicting_category(category.name)
-    }
-  }
 }
 
 // The most severe branch gives the category, but any branch can forbid a retry.
@@ -321,54 +233,6 @@ spec fn follows(row: Row, rule: Rule) -> Bool {
     } else {
       row.template is none
     }
-}
-
-spec fn is_valid_table(rules: [Rule], otherwise: Category) -> Bool {
-  hides_no_rule(rules)
-    and (every name: Text { not is_ambiguous(rules, otherwise, name) })
-    and every rule in rules { not has_bad_message(rule) and not has_bad_retry(rule) }
-}
-
-spec fn has_fault(rules: [Rule], otherwise: Category, fault: TableError) -> Bool {
-  match fault {
-    :bad_message(index) => index < rules.size and has_bad_message(rules[index])
-    :unreachable_rule(index, earlier) => is_hidden_by(rules, index, earlier)
-    :conflicting_category(name) => is_ambiguous(rules, otherwise, name)
-    :bad_retry(index) => index < rules.size and has_bad_retry(rules[index])
-  }
-}
-
-spec fn has_bad_message(rule: Rule) -> Bool {
-  rule.message is some(message) and not is_well_formed(message)
-}
-
-spec fn has_bad_retry(rule: Rule) -> Bool {
-  first = rule.first_wait_ms
-  (rule.attempt_limit is some(limit) and (limit < 1 or not rule.can_retry))
-    or first < 0
-    or (first > 0 and not rule.can_retry)
-    or (rule.longest_wait_ms is some(longest)
-      and (longest < 0 or longest < first or (longest > 0 and not rule.can_retry)))
-}
-
-spec fn hides_no_rule(rules: [Rule]) -> Bool {
-  every index in 0..rules.size {
-    every earlier in 0..index { not is_hidden_by(rules, index, earlier) }
-  }
-}
-
-spec fn is_hidden_by(rules: [Rule], index: Int, earlier: Int) -> Bool {
-  0 <= earlier < index < rules.size and hides_spec(rules[earlier].pattern, rules[index].pattern)
-}
-
-// Whether two different categories have this name.
-spec fn is_ambiguous(rules: [Rule], otherwise: Category, name: Text) -> Bool {
-  any rule in rules {
-    rule.category.name == name
-      and ((otherwise.name == name and otherwise != rule.category) or any other in rules {
-        other.category.name == name and other.category != rule.category
-      })
-  }
 }
 
 // The first row from `start` on that matches a chain.

@@ -72,13 +72,6 @@ fn Cause.place_along(edit self, part_path: [Int]) {
 
 // The claims are written in terms of these definitions, which are never compiled.
 
-// Whether every field of a verdict is right for these branches.
-spec fn Table.is_verdict_for(self, found: [Branch], verdict: Verdict) -> Bool {
-  @is_verdict_on(@rows_for(found), verdict)
-    and @winning_branch(found, verdict) is some(branch)
-    and @reports_on(branch, verdict)
-}
-
 spec fn Table.part_needs(self, error: Error, path: [Int], attempts: Int) -> [Need] {
   part_branches(error, path)
     .map(branch => @need_of(branch, longest_request(error, branch.path), max(attempts, 1)))

@@ -1,4 +1,5 @@
-// A table of rules, which picks a rule for each branch of an error and combines the branches.
+// A table of rules, which picks a rule for each branch of an error. verdicts.stet, plans.stet and
+// parts.stet combine those picks into answers.
 
 part parts
 part plans
@@ -8,7 +9,8 @@ part proofs/part_laws
 part proofs/parts
 part proofs/plan_laws
 part proofs/plans
-part proofs/tables
+part proofs/verdicts
+part verdicts
 
 import ./errors { Error, error_at }
 import ./outline {
@@ -33,17 +35,6 @@ import ./templates { Template, can_fill, filled_in, tokens_in }
 
 // The error that's responsible for a verdict. Give the path to `Error.cause_at` to get all of it.
 pub data Cause { kind: Text, code: Text?, path: List<Int> }
-
-pub data Verdict {
-  category: Category,
-  // This is the only part of a verdict that's meant for the public.
-  message: Text,
-  can_retry: Bool,
-  // The error that the rule's last step took, or the end of the branch if there are no steps.
-  cause: Cause,
-  // The position of the rule that gave the category, or none if that branch matched no rule.
-  rule_index: Size?,
-}
 
 type Row {
   pattern: List<Step>,
@@ -101,77 +92,6 @@ pub fn Table.new(rules: [Rule], otherwise: Category) -> Table fails TableError {
   })
 
   Table { rows }
-}
-
-// The most severe branch gives the category, but any branch can forbid a retry.
-pub fn Table.classify(self, error: Error) -> Verdict {
-  claim never panics
-  claim terminates
-  claim @is_verdict_on(@branch_rows([], error), result)
-  claim @winning_branch(branches([], [], error), result) is some(branch)
-    and @reports_on(branch, result)
-
-  proof outline_has_the_branches(error)
-  proof outline_rows_follow_branches(self, entries(error, 0))
-  proof rows_follow_branches(self, [], [], error)
-  @classify_outline(outline_of(error).lines)
-}
-
-fn Table.classify_outline(self, lines: [Line]) -> Verdict {
-  spec outline = as_entries(lines)
-
-  proved require is_outline(outline) and @outline_rows(outline).size > 0
-  claim @is_verdict_on(@outline_rows(outline), result)
-  claim @winning_branch(outline_branches(outline), result) is some(branch)
-    and @reports_on(branch, result)
-
-  picks = @pick_rows(lines)
-  var worst: Size? = none, can_retry = true
-  for at, line in lines {
-    invariant can_retry == every row in @outline_rows(outline[..at]) { @rows[row].can_retry }
-    invariant if worst is some(end) {
-      end < at and @is_worst(picks[end], @outline_rows(outline[..at]))
-    } else {
-      @outline_rows(outline[..at]).size == 0
-    }
-
-    invariant if worst is some(end) {
-      identical(
-        @first_branch_for(outline_branches(outline[..at]), picks[end]),
-        last_branch(outline[..end + 1]),
-      )
-    }
-
-    proof outline_rows_follow_branches(self, outline[..at])
-    if not line.ends_branch { continue }
-    can_retry = can_retry and @rows[picks[at]].can_retry
-    if worst is some(end) and not @outranks(picks[at], picks[end]) { continue }
-    worst = at
-  }
-
-  end = worst else never  // Every error has a branch.
-  @verdict_for(picks[end], lines[..=end], can_retry)
-}
-
-// Describes the branch that ends at the last of these lines, which picked this row.
-fn Table.verdict_for(self, row_index: Size, lines: [Line], can_retry: Bool) -> Verdict {
-  spec outline = as_entries(lines)
-
-  proved require is_outline(outline) and row_index == @first_match(chain_down_to(outline), 0)
-  claim @winning_row(result) == row_index and @reports_on(last_branch(outline), result)
-  claim result.category == @rows[row_index].category and result.can_retry == can_retry
-  claim result.rule_index != @rows.size - 1
-
-  proof sizes_follow_depth(outline)
-  row = @rows[row_index]
-  chain = last_chain(lines)
-  Verdict {
-    category: row.category,
-    message: row.template?.fill(taken_faces(row.pattern, chain.faces)) else row.category.message,
-    can_retry,
-    cause: row.cause_in(chain),
-    rule_index: @rule_index_of(row_index),
-  }
 }
 
 fn Row.cause_in(self, chain: Chain) -> Cause {
@@ -252,38 +172,6 @@ spec fn Table.branch_rows(self, above: [Face], error: Error) -> [Int] {
   error.causes.flat_map(cause => @branch_rows(chain, cause))
 }
 
-// Whether a verdict is the right one for branches that have these rows.
-spec fn Table.is_verdict_on(self, picked: [Int], verdict: Verdict) -> Bool {
-  winner = @winning_row(verdict)
-  if verdict.rule_index is not none and winner == @rows.size - 1 { return false }
-  @is_worst(winner, picked)
-    and verdict.category == @rows[winner].category
-    and verdict.can_retry == every row in picked { @rows[row].can_retry }
-}
-
-spec fn Table.winning_row(self, verdict: Verdict) -> Int { verdict.rule_index else @rows.size - 1 }
-
-// The first of these branches to get the rule that gave the verdict's category.
-spec fn Table.winning_branch(self, found: [Branch], verdict: Verdict) -> Branch? {
-  @first_branch_for(found, @winning_row(verdict))
-}
-
-spec fn Table.first_branch_for(self, found: [Branch], row: Int) -> Branch? {
-  found[try @rows_for(found).find(row)]
-}
-
-spec fn Table.rows_for(self, found: [Branch]) -> [Int] {
-  found.map(branch => @first_match(branch.faces, 0))
-}
-
-// Whether a verdict's message and cause come from the errors that the steps of this branch's
-// rule take.
-spec fn Table.reports_on(self, branch: Branch, verdict: Verdict) -> Bool {
-  row = @rows[@first_match(branch.faces, 0)]
-  verdict.message == message_of(row, taken_faces_spec(row.pattern, branch.faces))
-    and @is_cause_on(branch, verdict.cause)
-}
-
 spec fn Table.is_cause_on(self, branch: Branch, cause: Cause) -> Bool {
   row = @rows[@first_match(branch.faces, 0)]
   depth = cause_depth_spec(row.pattern, branch.faces) else return false
@@ -291,20 +179,6 @@ spec fn Table.is_cause_on(self, branch: Branch, cause: Cause) -> Bool {
     and cause.code == branch.faces[depth].code
     and depth <= branch.path.size
     and cause.path == branch.path[..depth]
-}
-
-spec fn message_of(row: Row, taken: [Face]) -> [u8] {
-  if row.template is some(template) and can_fill(template.tokens(), taken) {
-    filled_in(template.tokens(), taken)
-  } else {
-    row.category.message
-  }
-}
-
-spec fn Table.is_worst(self, winner: Int, picked: [Int]) -> Bool {
-  picked.has(winner)
-    and (every row in picked { 0 <= row < @rows.size })
-    and every row in picked { row == winner or @is_worse(winner, row) }
 }
 
 spec fn Table.is_worse(self, a: Int, b: Int) -> Bool {

@@ -5,16 +5,13 @@ part of tables
 // Gives the verdict on the error at this path, with its causes and its wrappers. Returns none if
 // the path leads to no error, or to one that's beneath an opaque error.
 pub fn Table.classify_part(self, error: Error, path: [Int]) -> Verdict? {
-  spec found = part_branches(error, path)
-
   claim never panics
   claim terminates
   claim (result is not none) == is_visible(error, path)
-  claim if result is some(answer) { @is_verdict_for(found, answer) }
+  claim if result is some(answer) { @is_verdict_for(part_branches(error, path), answer) }
 
   outline = try outline_of_part(error, path)
   proof part_outline_has_the_branches(error, path)
-  proof outline_rows_follow_branches(self, part_entries(error, path))
   var verdict = @classify_outline(outline.lines)
   spec unplaced = verdict
   verdict.cause.place_along(path)
@@ -41,7 +38,7 @@ pub fn Table.plan_part(
   claim terminates
   claim (result is not none) == is_visible(error, path)
   claim if result is some(answer) {
-    @is_plan_for(@part_needs(error, path, attempts), time_left_ms, answer)
+    @is_plan_for(@needs_of(error, path, attempts), time_left_ms, answer)
   }
 
   Outline { lines, requested_waits_ms } = try outline_of_part(error, path)
@@ -52,7 +49,7 @@ pub fn Table.plan_part(
   proof placing_keeps_a_plan(
     self,
     @listed_needs(outline_branches(as_entries(lines)), requested_waits_ms, max(attempts, 1)),
-    @part_needs(error, path, attempts),
+    @needs_of(error, path, attempts),
     path,
     time_left_ms,
     unplaced,
@@ -68,11 +65,4 @@ fn Cause.place_along(edit self, part_path: [Int]) {
   claim @path == placed(old @path, part_path) and @kind == old @kind and @code == old @code
 
   for depth in 0..min(@path.size, part_path.size) { @path[depth] = part_path[depth] }
-}
-
-// The claims are written in terms of these definitions, which are never compiled.
-
-spec fn Table.part_needs(self, error: Error, path: [Int], attempts: Int) -> [Need] {
-  part_branches(error, path)
-    .map(branch => @need_of(branch, longest_request(error, branch.path), max(attempts, 1)))
 }

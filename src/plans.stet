@@ -17,7 +17,7 @@ pub fn Table.plan(self, error: Error, attempts: Int, time_left_ms: Int? = none) 
     uses nothing {
   claim never panics
   claim terminates
-  claim @is_plan_for(@needs_of(error, attempts), time_left_ms, result)
+  claim @is_plan_for(@needs_of(error, [], attempts), time_left_ms, result)
 
   proof outline_has_the_branches(error)
   proof requests_follow_branches(error)
@@ -123,8 +123,9 @@ fn Action.strictness(self) -> (Int, Int) {
 // What one branch needs of a plan, after some number of attempts.
 spec data Need { branch: Branch, row: Int, forbids: Bool, has_reached_limit: Bool, wait_ms: Int }
 
-spec fn Table.needs_of(self, error: Error, attempts: Int) -> [Need] {
-  branches([], [], error)
+// What each branch through the part at this path needs. The whole error is the part at [].
+spec fn Table.needs_of(self, error: Error, path: [Int], attempts: Int) -> [Need] {
+  part_branches(error, path)
     .map(branch => @need_of(branch, longest_request(error, branch.path), max(attempts, 1)))
 }
 
@@ -140,6 +141,7 @@ spec fn Table.need_of(self, branch: Branch, request: Int, attempts: Int) -> Need
   }
 }
 
+// Whether every field of a plan is right for branches that have these needs.
 spec fn Table.is_plan_for(self, needs: [Need], time_left_ms: Int?, plan: Plan) -> Bool {
   calls_for(needs, time_left_ms, plan.action) and any i in 0..needs.size {
     @is_to_be_named(needs, plan.action, i) and @names(plan, needs[i])

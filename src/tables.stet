@@ -19,7 +19,8 @@ import ./outline {
   face_of, is_branch_end, is_outline, last_branch, last_chain, sizes_follow_depth, outline_branches,
   outline_has_the_branches, outline_of, outline_of_part, branches_are_only_added, longest_request,
   requests, requests_follow_branches, part_branches, part_entries, part_requests, placed,
-  placed_branches, part_outline_has_the_branches, part_has_its_own_branches, wrappers_of,
+  placed_branches, part_outline_has_the_branches, part_has_its_own_branches,
+  the_whole_has_every_branch, wrappers_of,
 }
 import ./patterns {
   Step, appears_in, cause_depth, cause_depth_spec, matches_spec, earlier_steps_fit_above_the_cause,
@@ -163,13 +164,6 @@ spec fn Table.first_match(self, chain: [Face], start: Int) -> Int {
 
   if start < 0 or start >= @rows.size - 1 { return @rows.size - 1 }
   if appears_in(@rows[start].pattern, chain) { start } else { @first_match(chain, start + 1) }
-}
-
-// The row for each branch of an error, which is beneath the chain `above`.
-spec fn Table.branch_rows(self, above: [Face], error: Error) -> [Int] {
-  chain = above + [face_of(error)]
-  if is_branch_end(error) { return [@first_match(chain, 0)] }
-  error.causes.flat_map(cause => @branch_rows(chain, cause))
 }
 
 spec fn Table.is_cause_on(self, branch: Branch, cause: Cause) -> Bool {

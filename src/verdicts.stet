@@ -17,42 +17,35 @@ pub data Verdict {
 pub fn Table.classify(self, error: Error) -> Verdict {
   claim never panics
   claim terminates
-  claim @is_verdict_on(@branch_rows([], error), result)
-  claim @winning_branch(branches([], [], error), result) is some(branch)
-    and @reports_on(branch, result)
+  claim @is_verdict_for(part_branches(error, []), result)  // The whole is the part at [].
 
   proof outline_has_the_branches(error)
-  proof outline_rows_follow_branches(self, entries(error, 0))
-  proof rows_follow_branches(self, [], [], error)
   @classify_outline(outline_of(error).lines)
 }
 
 fn Table.classify_outline(self, lines: [Line]) -> Verdict {
   spec outline = as_entries(lines)
+  spec found = outline_branches(outline)
 
-  proved require is_outline(outline) and @outline_rows(outline).size > 0
-  claim @is_verdict_on(@outline_rows(outline), result)
-  claim @winning_branch(outline_branches(outline), result) is some(branch)
-    and @reports_on(branch, result)
+  proved require is_outline(outline) and found.size > 0
+  claim @is_verdict_for(found, result)
 
   picks = @pick_rows(lines)
   var worst: Size? = none, can_retry = true
   for at, line in lines {
-    invariant can_retry == every row in @outline_rows(outline[..at]) { @rows[row].can_retry }
+    spec done = outline_branches(outline[..at])
+
+    invariant can_retry == every row in @rows_for(done) { @rows[row].can_retry }
     invariant if worst is some(end) {
-      end < at and @is_worst(picks[end], @outline_rows(outline[..at]))
+      end < at and @is_worst(picks[end], @rows_for(done))
     } else {
-      @outline_rows(outline[..at]).size == 0
+      done.size == 0
     }
 
     invariant if worst is some(end) {
-      identical(
-        @first_branch_for(outline_branches(outline[..at]), picks[end]),
-        last_branch(outline[..end + 1]),
-      )
+      identical(@first_branch_for(done, picks[end]), last_branch(outline[..end + 1]))
     }
 
-    proof outline_rows_follow_branches(self, outline[..at])
     if not line.ends_branch { continue }
     can_retry = can_retry and @rows[picks[at]].can_retry
     if worst is some(end) and not @outranks(picks[at], picks[end]) { continue }

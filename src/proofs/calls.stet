@@ -78,7 +78,10 @@ pub proof fn a_bundle_is_as_bad_as_its_worst_cause(table: Table, bundle: Error, 
   }
 
   rows = causes.map(cause => table.branch_rows([], cause))
-  prove every i in 0..causes.size { table.is_verdict_on(rows[i], alone[i]) }
+  prove every i in 0..causes.size { table.is_verdict_on(rows[i], alone[i]) } by {
+    the_verdict_follows_the_tree(table, causes[i])
+  }
+
   prove every i in 0..causes.size {
     every row in rows[i] { table.branch_rows([], bundle).has(row) }
   }
@@ -87,6 +90,7 @@ pub proof fn a_bundle_is_as_bad_as_its_worst_cause(table: Table, bundle: Error, 
     any i in 0..causes.size { rows[i].has(row) }
   }
 
+  the_verdict_follows_the_tree(table, bundle)
   verdicts_combine(table, rows, alone, table.branch_rows([], bundle), together)
 }
 

@@ -53,6 +53,8 @@ pub proof fn siblings_excuse_nothing(table: Table, bundle: Error, position: Int,
   claim table.classify(bundle).category.severity >= table.classify(part).category.severity
   claim table.classify(part).can_retry or not table.classify(bundle).can_retry
 
+  the_verdict_follows_the_tree(table, bundle)
+  the_verdict_follows_the_tree(table, part)
   prove every row in table.branch_rows([], part) { table.branch_rows([], bundle).has(row) }
 }
 
@@ -84,6 +86,8 @@ pub proof fn wrappers_change_nothing(table: Table, plain: Error, wrapped: Error)
   claim table.classify(plain).can_retry == table.classify(wrapped).can_retry
   claim table.classify(plain).rule_index == table.classify(wrapped).rule_index
 
+  the_verdict_follows_the_tree(table, plain)
+  the_verdict_follows_the_tree(table, wrapped)
   branch_rows_agree(table, [], plain, [], wrapped)
 }
 

@@ -136,6 +136,7 @@ pub proof fn the_empty_path_is_the_whole(
   attempts: Int,
   time_left_ms: Int?,
 ) {
+  claim identical(part_branches(error, []), branches([], [], error))
   claim table.classify_part(error, []) == table.classify(error)
   claim table.plan_part(error, [], attempts, time_left_ms)
     == table.plan(error, attempts, time_left_ms)

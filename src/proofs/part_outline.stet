@@ -80,6 +80,10 @@ proof fn causes_move_together(
   }
 }
 
+pub proof fn the_whole_has_every_branch(top: Error) {
+  claim identical(part_branches(top, []), branches([], [], top))
+}
+
 // The branches through a part are its own, with its wrappers above them.
 pub proof fn part_has_its_own_branches(top: Error, path: [Int]) {
   require is_visible(top, path)

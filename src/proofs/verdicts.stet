@@ -1,24 +1,20 @@
-// Shows that a pass over an outline picks the same rows as a walk down the error's tree.
+// Shows that the rows of an error's branches can be found by a walk down its tree, which suits the
+// laws that compare two errors.
 
 part of tables
 
-// The row for each branch that ends in this part of an outline.
-spec fn Table.outline_rows(self, outline: [Entry]) -> [Int] {
-  claim every row in result { 0 <= row < @rows.size }
-
-  last = outline.last() else return []
-  earlier = @outline_rows(outline[..outline.size - 1])
-  if last.ends_branch { earlier + [@first_match(chain_down_to(outline), 0)] } else { earlier }
+// The row for each branch of an error, which is beneath the chain `above`.
+spec fn Table.branch_rows(self, above: [Face], error: Error) -> [Int] {
+  chain = above + [face_of(error)]
+  if is_branch_end(error) { return [@first_match(chain, 0)] }
+  error.causes.flat_map(cause => @branch_rows(chain, cause))
 }
 
-proof fn outline_rows_follow_branches(table: Table, outline: [Entry]) {
-  decreases outline.size
+proof fn the_verdict_follows_the_tree(table: Table, error: Error) {
+  claim table.is_verdict_on(table.branch_rows([], error), table.classify(error))
 
-  claim table.outline_rows(outline) == table.rows_for(outline_branches(outline))
-
-  if outline.size > 0 {
-    outline_rows_follow_branches(table, outline[..outline.size - 1])
-  }
+  the_whole_has_every_branch(error)
+  rows_follow_branches(table, [], [], error)
 }
 
 proof fn rows_follow_branches(table: Table, above: [Face], path: [Int], error: Error) {

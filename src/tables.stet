@@ -1,6 +1,8 @@
 // A table of rules, which picks a rule for each branch of an error. verdicts.stet, plans.stet and
 // parts.stet combine those picks into answers.
 
+part laws/parts
+part laws/retries
 part parts
 part plans
 part proofs/calls

@@ -123,14 +123,3 @@ proof fn adds_no_wrappers(table: Table, error: Error) {
     adds_no_wrappers(table, cause)
   }
 }
-
-// Nothing is retried unless each of its branches matches a rule that the user marked `can_retry`.
-pub proof fn every_retry_was_asked_for(rules: [Rule], otherwise: Category, error: Error) {
-  claim if Table.new(rules, otherwise) returns table and table.classify(error).can_retry {
-    every branch in branches([], [], error) {
-      any rule in rules { rule.can_retry and appears_in(rule.pattern, branch.faces) }
-    }
-  }
-
-  if Table.new(rules, otherwise) returns table { rows_follow_branches(table, [], [], error) }
-}

@@ -2,89 +2,6 @@
 
 part of tables
 
-// A part is only retried if the user's first rule to match each branch through it allows that.
-// These are the whole error's branches, so they have the part's wrappers.
-pub proof fn no_retry_of_a_part_breaks_a_rule(
-  rules: [Rule],
-  otherwise: Category,
-  error: Error,
-  path: [Int],
-  attempts: Int,
-  time_left_ms: Int?,
-) {
-  claim if Table.new(rules, otherwise) returns table
-      and table.plan_part(error, path, attempts, time_left_ms) is some(plan)
-      and plan.action is :retry(wait_ms) {
-    wait_ms >= 0
-      and (if time_left_ms is some(left) { wait_ms < left } else { true })
-      and every branch in part_branches(error, path) {
-        rules.find_where(rule => appears_in(rule.pattern, branch.faces)) is some(index)
-          and allows_retry(rules[index], max(attempts, 1), wait_ms)
-      }
-  }
-
-  claim if Table.new(rules, otherwise) returns table
-      and table.classify_part(error, path) is some(verdict)
-      and verdict.can_retry {
-    every branch in part_branches(error, path) {
-      rules.find_where(rule => appears_in(rule.pattern, branch.faces)) is some(index)
-        and rules[index].can_retry
-    }
-  }
-
-  if Table.new(rules, otherwise) returns table {
-    prove every branch in part_branches(error, path) {
-      (rules.find_where(rule => appears_in(rule.pattern, branch.faces)) else rules.size)
-        == table.first_match(branch.faces, 0)
-    } by {
-      no_earlier_row_matches(table, branch.faces, 0)
-    }
-  }
-}
-
-// Whether two errors have the same part at this path, beneath the same wrappers. They may have
-// anything at all beside those.
-spec fn share_a_part(a: Error, b: Error, path: [Int]) -> Bool {
-  position = path.first() else return identical(a, b)
-  identical(face_of(a), face_of(b))
-    and a.is_opaque == b.is_opaque
-    and a.requested_wait_ms == b.requested_wait_ms
-    and 0 <= position < min(a.causes.size, b.causes.size)
-    and share_a_part(a.causes[position], b.causes[position], path[1..])
-}
-
-// What went wrong with another item never changes a part's answer.
-pub proof fn other_items_change_nothing(
-  table: Table,
-  a: Error,
-  b: Error,
-  path: [Int],
-  attempts: Int,
-  time_left_ms: Int?,
-) {
-  require share_a_part(a, b, path)
-
-  claim table.classify_part(a, path) == table.classify_part(b, path)
-  claim table.plan_part(a, path, attempts, time_left_ms)
-    == table.plan_part(b, path, attempts, time_left_ms)
-
-  shared_parts_agree(a, b, path)
-}
-
-proof fn shared_parts_agree(a: Error, b: Error, path: [Int]) {
-  require share_a_part(a, b, path)
-  decreases path.size
-
-  claim is_visible(a, path) == is_visible(b, path)
-  claim identical(wrappers_of(a, path), wrappers_of(b, path))
-  claim identical(error_at(a, path), error_at(b, path))
-  claim longest_request(a, path) == longest_request(b, path)
-
-  if path.size > 0 {
-    shared_parts_agree(a.causes[path[0]], b.causes[path[0]], path[1..])
-  }
-}
-
 // No path brings out a private field or anything beneath an opaque error, even by whether it gets
 // an answer. Nor does a requested wait change a part's verdict.
 pub proof fn no_path_reveals_anything(
@@ -127,32 +44,6 @@ proof fn parts_look_alike(a: Error, b: Error, path: [Int]) {
 
   if path.size > 0 and not a.is_opaque and 0 <= path[0] < a.causes.size {
     parts_look_alike(a.causes[path[0]], b.causes[path[0]], path[1..])
-  }
-}
-
-pub proof fn the_empty_path_is_the_whole(
-  table: Table,
-  error: Error,
-  attempts: Int,
-  time_left_ms: Int?,
-) {
-  claim identical(part_branches(error, []), branches([], [], error))
-  claim table.classify_part(error, []) == table.classify(error)
-  claim table.plan_part(error, [], attempts, time_left_ms)
-    == table.plan(error, attempts, time_left_ms)
-}
-
-// A part's plan is forbidden exactly when its verdict doesn't allow a retry.
-pub proof fn a_parts_plan_agrees_with_its_verdict(
-  table: Table,
-  error: Error,
-  path: [Int],
-  attempts: Int,
-  time_left_ms: Int?,
-) {
-  claim if table.plan_part(error, path, attempts, time_left_ms) is some(plan) {
-    table.classify_part(error, path) is some(verdict)
-      and (plan.action != :forbidden) == verdict.can_retry
   }
 }
 

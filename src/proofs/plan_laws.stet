@@ -2,51 +2,6 @@
 
 part of tables
 
-// A retry is only planned if the user's first rule to match each branch allows one more attempt,
-// after that wait.
-pub proof fn no_retry_breaks_a_rule(
-  rules: [Rule],
-  otherwise: Category,
-  error: Error,
-  attempts: Int,
-  time_left_ms: Int?,
-) {
-  claim if Table.new(rules, otherwise) returns table
-      and table.plan(error, attempts, time_left_ms).action is :retry(wait_ms) {
-    every branch in branches([], [], error) {
-      rules.find_where(rule => appears_in(rule.pattern, branch.faces)) is some(index)
-        and allows_retry(rules[index], max(attempts, 1), wait_ms)
-    }
-  }
-
-  if Table.new(rules, otherwise) returns table {
-    prove every branch in branches([], [], error) {
-      (rules.find_where(rule => appears_in(rule.pattern, branch.faces)) else rules.size)
-        == table.first_match(branch.faces, 0)
-    } by {
-      no_earlier_row_matches(table, branch.faces, 0)
-    }
-  }
-}
-
-spec fn allows_retry(rule: Rule, attempts: Int, wait_ms: Int) -> Bool {
-  first = rule.first_wait_ms
-  rule.can_retry
-    and (if rule.attempt_limit is some(limit) { attempts < limit } else { true })
-    and wait_ms >= min(first * Int(2).power(attempts - 1), rule.longest_wait_ms else first)
-}
-
-proof fn no_earlier_row_matches(table: Table, chain: [Face], start: Int) {
-  require 0 <= start < table.rows.size
-  decreases table.rows.size - start
-
-  claim every i in start..table.first_match(chain, start) {
-    not appears_in(table.rows[i].pattern, chain)
-  }
-
-  if start + 1 < table.rows.size { no_earlier_row_matches(table, chain, start + 1) }
-}
-
 // No server is called again sooner than it asked, wherever its error is, unless that's beneath an
 // opaque one. The same goes for work that's queued for later.
 pub proof fn no_request_is_cut_short(
@@ -80,31 +35,6 @@ proof fn a_request_is_on_some_branch(top: Error, path: [Int], above: Int) {
   } else if not is_branch_end(top) {
     a_request_is_on_some_branch(top.causes[0], [], longest)
   }
-}
-
-// A caller never sleeps for a negative time, or until its time has run out.
-pub proof fn a_retry_fits_the_time_left(
-  table: Table,
-  error: Error,
-  attempts: Int,
-  time_left_ms: Int?,
-) {
-  claim if table.plan(error, attempts, time_left_ms).action is :retry(wait_ms) {
-    wait_ms >= 0 and if time_left_ms is some(left) { wait_ms < left }
-  }
-}
-
-// A plan is forbidden exactly when the verdict doesn't allow a retry.
-pub proof fn plans_agree_with_verdicts(
-  table: Table,
-  error: Error,
-  attempts: Int,
-  time_left_ms: Int?,
-) {
-  claim (table.plan(error, attempts, time_left_ms).action != :forbidden)
-    == table.classify(error).can_retry
-
-  rows_follow_branches(table, [], [], error)
 }
 
 // Whether two errors differ only in their private fields and in what's beneath opaque errors.

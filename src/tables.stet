@@ -3,6 +3,7 @@
 
 part laws/parts
 part laws/retries
+part laws/waits
 part parts
 part plans
 part proofs/calls

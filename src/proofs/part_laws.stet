@@ -47,50 +47,6 @@ proof fn parts_look_alike(a: Error, b: Error, path: [Int]) {
   }
 }
 
-// No part is sent again sooner than was asked by one of its wrappers, by itself or by one of its
-// causes, unless that's beneath an opaque error.
-pub proof fn no_request_on_a_part_is_cut_short(
-  table: Table,
-  error: Error,
-  path: [Int],
-  attempts: Int,
-  time_left_ms: Int?,
-  asking_path: [Int],
-) {
-  require is_visible(error, asking_path)
-  require asking_path.is_prefix_of(path) or path.is_prefix_of(asking_path)
-
-  claim if table.plan_part(error, path, attempts, time_left_ms) is some(plan)
-      and plan.action is :retry(wait_ms) | :out_of_time(wait_ms) {
-    error.cause_at(asking_path) is some(asking) and wait_ms >= (asking.requested_wait_ms else 0)
-  }
-
-  if is_visible(error, path) {
-    part_outline_has_the_branches(error, path)
-    a_request_reaches_the_part(error, path, asking_path, 0)
-  }
-}
-
-proof fn a_request_reaches_the_part(top: Error, path: [Int], asking_path: [Int], above: Int) {
-  require is_visible(top, path), is_visible(top, asking_path), above >= 0
-  require asking_path.is_prefix_of(path) or path.is_prefix_of(asking_path)
-  decreases path.size
-
-  claim error_at(top, path) is some(part)
-    and error_at(top, asking_path) is some(asking)
-    and any wait in requests(part, max(above, longest_request(top, path))) {
-      wait >= above and wait >= (asking.requested_wait_ms else 0)
-    }
-
-  longest = max(above, top.requested_wait_ms else 0)
-  if path.size == 0 {
-    a_request_is_on_some_branch(top, asking_path, longest)
-  } else {
-    rest = asking_path[min(1, asking_path.size)..]
-    a_request_reaches_the_part(top.causes[path[0]], path[1..], rest, longest)
-  }
-}
-
 // A part's cause is found by its path from the top of the whole error, without going through an
 // opaque one. It's one of the part's wrappers, the part itself or one of its causes.
 pub proof fn the_path_leads_to_a_parts_cause(table: Table, error: Error, path: [Int]) {
@@ -143,42 +99,6 @@ pub proof fn no_wrapper_speaks_for_a_part(table: Table, error: Error, path: [Int
     earlier_steps_fit_above_the_cause(pattern, short.faces)
     earlier = pattern[..max(pattern.size - 1, 0)]
     nearest_fits_stay_inside(earlier, wrappers_of(error, path), short.faces[..depth])
-  }
-}
-
-// Two lists of rules that differ only in their limits and waits give a part the same verdict.
-pub proof fn limits_and_waits_change_no_parts_verdict(
-  rules: [Rule],
-  others: [Rule],
-  otherwise: Category,
-  error: Error,
-  path: [Int],
-) {
-  require rules.size == others.size
-  require every i, rule in rules { without_schedule(rule) == without_schedule(others[i]) }
-
-  claim if Table.new(rules, otherwise) returns a and Table.new(others, otherwise) returns b {
-    a.classify_part(error, path) == b.classify_part(error, path)
-  }
-
-  if Table.new(rules, otherwise) returns a and Table.new(others, otherwise) returns b {
-    part_verdicts_agree(a, b, error, path)
-  }
-}
-
-proof fn part_verdicts_agree(a: Table, b: Table, error: Error, path: [Int]) {
-  require differ_only_in_schedules(a, b)
-
-  claim a.classify_part(error, path) == b.classify_part(error, path)
-
-  found = part_branches(error, path)
-  prove every branch in found {
-    a.first_match(branch.faces, 0) == b.first_match(branch.faces, 0)
-  }
-
-  prove a.rows_for(found) == b.rows_for(found)
-  if a.classify_part(error, path) is some(by_a) and b.classify_part(error, path) is some(by_b) {
-    prove a.winning_row(by_a) == b.winning_row(by_b)
   }
 }
 

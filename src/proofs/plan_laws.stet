@@ -2,41 +2,6 @@
 
 part of tables
 
-// No server is called again sooner than it asked, wherever its error is, unless that's beneath an
-// opaque one. The same goes for work that's queued for later.
-pub proof fn no_request_is_cut_short(
-  table: Table,
-  error: Error,
-  attempts: Int,
-  time_left_ms: Int?,
-  path: [Int],
-) {
-  require is_visible(error, path)
-
-  claim if table.plan(error, attempts, time_left_ms).action is :retry(wait_ms)
-      | :out_of_time(wait_ms) {
-    error.cause_at(path) is some(asking) and wait_ms >= (asking.requested_wait_ms else 0)
-  }
-
-  requests_follow_branches(error)
-  a_request_is_on_some_branch(error, path, 0)
-}
-
-proof fn a_request_is_on_some_branch(top: Error, path: [Int], above: Int) {
-  require is_visible(top, path)
-
-  claim error_at(top, path) is some(asking) and any wait in requests(top, above) {
-    wait >= above and wait >= (asking.requested_wait_ms else 0)
-  }
-
-  longest = max(above, top.requested_wait_ms else 0)
-  if path.size > 0 {
-    a_request_is_on_some_branch(top.causes[path[0]], path[1..], longest)
-  } else if not is_branch_end(top) {
-    a_request_is_on_some_branch(top.causes[0], [], longest)
-  }
-}
-
 // Whether two errors differ only in their private fields and in what's beneath opaque errors.
 spec fn look_and_ask_alike(a: Error, b: Error) -> Bool {
   look_alike(a, b)
@@ -127,56 +92,4 @@ proof fn looks_and_asks_like_itself(error: Error) {
 // Errors that look alike get the same verdict, whatever calls come later.
 pub proof fn a_request_changes_no_verdict(error: Error, ms: Int) {
   claim look_alike(error.with_requested_wait(ms), error)
-}
-
-// Two lists of rules that differ only in their limits and waits give the same verdicts.
-pub proof fn limits_and_waits_change_no_verdict(
-  rules: [Rule],
-  others: [Rule],
-  otherwise: Category,
-  error: Error,
-) {
-  require rules.size == others.size
-  require every i, rule in rules { without_schedule(rule) == without_schedule(others[i]) }
-
-  claim if Table.new(rules, otherwise) returns a and Table.new(others, otherwise) returns b {
-    a.classify(error) == b.classify(error)
-  }
-
-  if Table.new(rules, otherwise) returns a and Table.new(others, otherwise) returns b {
-    verdicts_agree(a, b, error)
-  }
-}
-
-spec fn without_schedule(rule: Rule) -> Rule {
-  Rule { ..rule, attempt_limit: none, first_wait_ms: 0, longest_wait_ms: none }
-}
-
-spec fn differ_only_in_schedules(a: Table, b: Table) -> Bool {
-  a.rows.size == b.rows.size and every i, row in a.rows {
-    row.pattern == b.rows[i].pattern
-      and row.category == b.rows[i].category
-      and row.can_retry == b.rows[i].can_retry
-      and if row.template is some(template) {
-        b.rows[i].template is some(other) and template.tokens() == other.tokens()
-      } else {
-        b.rows[i].template is none
-      }
-  }
-}
-
-proof fn verdicts_agree(a: Table, b: Table, error: Error) {
-  require differ_only_in_schedules(a, b)
-
-  claim a.classify(error) == b.classify(error)
-
-  found = branches([], [], error)
-  prove every branch in found {
-    a.first_match(branch.faces, 0) == b.first_match(branch.faces, 0)
-  }
-
-  prove a.rows_for(found) == b.rows_for(found)
-  rows_follow_branches(a, [], [], error)
-  rows_follow_branches(b, [], [], error)
-  prove a.winning_row(a.classify(error)) == b.winning_row(b.classify(error))
 }

@@ -3,6 +3,7 @@
 
 part laws/parts
 part laws/retries
+part laws/secrecy
 part laws/waits
 part parts
 part plans
@@ -10,7 +11,6 @@ part proofs/calls
 part proofs/laws
 part proofs/part_laws
 part proofs/parts
-part proofs/plan_laws
 part proofs/plans
 part proofs/verdicts
 part verdicts

@@ -3,55 +3,6 @@
 
 part of tables
 
-// Errors that look alike get the same verdict. The next two laws say where a secret can go in
-// without being seen, and the third that no later call brings it out.
-pub proof fn a_private_value_is_hidden(error: Error, name: Text, value: Text, other: Text) {
-  claim look_alike(error.with_private(name, value), error.with_private(name, other))
-  claim error.public_fields.has(name) or look_alike(error.with_private(name, value), error)
-
-  looks_like_itself(error)
-}
-
-pub proof fn an_opaque_errors_causes_are_hidden(error: Error, cause: Error, causes: List<Error>) {
-  claim look_alike(error.as_opaque().caused_by(cause), error.as_opaque())
-  claim look_alike(error.as_opaque().caused_by_all(causes), error.as_opaque())
-  claim look_alike(error.caused_by(cause).as_opaque(), error.as_opaque())
-  claim look_alike(error.caused_by_all(causes).as_opaque(), error.as_opaque())
-}
-
-pub proof fn no_call_reveals_anything(
-  a: Error,
-  b: Error,
-  name: Text,
-  value: Text,
-  ms: Int,
-  other: Error,
-  before: List<Error>,
-  after: List<Error>,
-) {
-  require look_alike(a, b)
-
-  claim look_alike(a.as_opaque(), b.as_opaque())
-  claim look_alike(a.with_public(name, value), b.with_public(name, value))
-  claim look_alike(a.with_private(name, value), b.with_private(name, value))
-  claim look_alike(a.with_requested_wait(ms), b.with_requested_wait(ms))
-  claim look_alike(a.caused_by(other), b.caused_by(other))
-  claim look_alike(a.caused_by_all(after), b.caused_by_all(after))
-  claim look_alike(other.caused_by(a), other.caused_by(b))
-  claim look_alike(
-    other.caused_by_all(before).caused_by_all([a]).caused_by_all(after),
-    other.caused_by_all(before).caused_by_all([b]).caused_by_all(after),
-  )
-
-  prove every error: Error { look_alike(error, error) } by { looks_like_itself(error) }
-}
-
-proof fn looks_like_itself(error: Error) {
-  claim look_alike(error, error)
-
-  prove every cause in error.causes { look_alike(cause, cause) } by { looks_like_itself(cause) }
-}
-
 // A bundle that isn't opaque, and that no rule mentions, can be retried exactly when each of its
 // causes could be alone, and has the category of one that's as severe as any. `alone` has the
 // verdict on each cause.

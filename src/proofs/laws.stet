@@ -2,42 +2,6 @@
 
 part of tables
 
-// Whether two errors differ only in their private fields, in the waits that they ask for and in
-// what's beneath opaque errors.
-spec fn look_alike(a: Error, b: Error) -> Bool {
-  a.kind == b.kind
-    and a.code == b.code
-    and identical(a.public_fields, b.public_fields)
-    and a.is_opaque == b.is_opaque
-    and (a.is_opaque
-      or (a.causes.size == b.causes.size
-        and every i in 0..a.causes.size { look_alike(a.causes[i], b.causes[i]) }))
-}
-
-// No part of a verdict depends on a private field, a requested wait or anything beneath an opaque
-// error.
-pub proof fn hidden_parts_change_nothing(table: Table, a: Error, b: Error) {
-  require look_alike(a, b)
-
-  claim table.classify(a) == table.classify(b)
-
-  outlines_agree(a, b, 0)
-}
-
-proof fn outlines_agree(a: Error, b: Error, depth: Int) {
-  require look_alike(a, b)
-
-  claim identical(entries(a, depth), entries(b, depth))
-
-  if not a.is_opaque {
-    prove every i in 0..a.causes.size {
-      identical(entries(a.causes[i], depth + 1), entries(b.causes[i], depth + 1))
-    } by {
-      outlines_agree(a.causes[i], b.causes[i], depth + 1)
-    }
-  }
-}
-
 // Whether `part` is the same error as `bundle`, but with just one of its causes.
 spec fn keeps_one_cause(bundle: Error, position: Int, part: Error) -> Bool {
   identical(face_of(part), face_of(bundle))

@@ -2,51 +2,6 @@
 
 part of tables
 
-// No path brings out a private field or anything beneath an opaque error, even by whether it gets
-// an answer. Nor does a requested wait change a part's verdict.
-pub proof fn no_path_reveals_anything(
-  table: Table,
-  a: Error,
-  b: Error,
-  path: [Int],
-  attempts: Int,
-  time_left_ms: Int?,
-) {
-  require look_alike(a, b)
-
-  claim table.classify_part(a, path) == table.classify_part(b, path)
-  claim if look_and_ask_alike(a, b) {
-    table.plan_part(a, path, attempts, time_left_ms)
-      == table.plan_part(b, path, attempts, time_left_ms)
-  }
-
-  parts_look_alike(a, b, path)
-  if is_visible(a, path) and error_at(a, path) is some(in_a) and error_at(b, path) is some(in_b) {
-    outlines_agree(in_a, in_b, path.size)
-    if look_and_ask_alike(a, b) { requests_agree(in_a, in_b, longest_request(a, path)) }
-  }
-}
-
-proof fn parts_look_alike(a: Error, b: Error, path: [Int]) {
-  require look_alike(a, b)
-  decreases path.size
-
-  claim is_visible(a, path) == is_visible(b, path)
-  claim if is_visible(a, path) {
-    identical(wrappers_of(a, path), wrappers_of(b, path))
-      and error_at(a, path) is some(in_a)
-      and error_at(b, path) is some(in_b)
-      and look_alike(in_a, in_b)
-      and (not look_and_ask_alike(a, b)
-        or (look_and_ask_alike(in_a, in_b)
-          and longest_request(a, path) == longest_request(b, path)))
-  }
-
-  if path.size > 0 and not a.is_opaque and 0 <= path[0] < a.causes.size {
-    parts_look_alike(a.causes[path[0]], b.causes[path[0]], path[1..])
-  }
-}
-
 // A part's cause is found by its path from the top of the whole error, without going through an
 // opaque one. It's one of the part's wrappers, the part itself or one of its causes.
 pub proof fn the_path_leads_to_a_parts_cause(table: Table, error: Error, path: [Int]) {

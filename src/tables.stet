@@ -5,6 +5,7 @@ part laws/parts
 part laws/retries
 part laws/secrecy
 part laws/waits
+part laws/wrappers
 part parts
 part plans
 part proofs/calls

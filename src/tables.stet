@@ -1,6 +1,7 @@
 // A table of rules, which picks a rule for each branch of an error. verdicts.stet, plans.stet and
 // parts.stet combine those picks into answers.
 
+part laws/causes
 part laws/parts
 part laws/retries
 part laws/secrecy
@@ -10,7 +11,6 @@ part parts
 part plans
 part proofs/calls
 part proofs/laws
-part proofs/part_laws
 part proofs/parts
 part proofs/plans
 part proofs/verdicts

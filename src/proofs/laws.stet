@@ -21,26 +21,3 @@ pub proof fn siblings_excuse_nothing(table: Table, bundle: Error, position: Int,
   the_verdict_follows_the_tree(table, part)
   prove every row in table.branch_rows([], part) { table.branch_rows([], bundle).has(row) }
 }
-
-// A verdict's path leads to its cause, without going through an opaque error. That's an error which
-// the rule's last step describes, or the end of a branch if there are no steps.
-pub proof fn the_path_leads_to_the_cause(table: Table, error: Error) {
-  spec verdict = table.classify(error)
-  spec pattern = table.rows[table.winning_row(verdict)].pattern
-
-  claim is_visible(error, verdict.cause.path)
-  claim error.cause_at(verdict.cause.path) is some(cause)
-    and cause.kind == verdict.cause.kind
-    and cause.code == verdict.cause.code
-    and if pattern.last() is some(step) {
-      matches_spec(step, face_of(cause))
-    } else {
-      is_branch_end(cause)
-    }
-
-  branches_are_real([], [], error)
-  if table.winning_branch(branches([], [], error), verdict) is some(branch) {
-    earliest_matches_suffice(pattern, branch.faces, pattern.size)
-    a_path_leads_along_its_branch(error, branch.faces, branch.path, verdict.cause.path.size)
-  }
-}

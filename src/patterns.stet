@@ -2,6 +2,7 @@
 // each step, in that order, with any number of others before, between and after them. There's no
 // way to ask for a direct cause, since a new wrapper would then change what matches.
 
+part laws/refusals
 part proofs/patterns
 
 import ./outline { Face, Line, as_entries, chain_down_to, is_outline, sizes_follow_depth }

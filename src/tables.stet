@@ -1,6 +1,7 @@
 // A table of rules, which picks a rule for each branch of an error. verdicts.stet, plans.stet and
 // parts.stet combine those picks into answers.
 
+part laws/bundles
 part laws/causes
 part laws/parts
 part laws/retries
@@ -9,8 +10,6 @@ part laws/waits
 part laws/wrappers
 part parts
 part plans
-part proofs/calls
-part proofs/laws
 part proofs/parts
 part proofs/plans
 part proofs/verdicts

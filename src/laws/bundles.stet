@@ -1,5 +1,4 @@
-// The laws as a user meets them, starting from the calls that build an error or a table. This file
-// is only here for its proofs.
+// How a bundle's verdict relates to those on its causes.
 
 part of tables
 
@@ -44,6 +43,30 @@ pub proof fn a_bundle_is_as_bad_as_its_worst_cause(table: Table, bundle: Error, 
   the_verdict_follows_the_tree(table, bundle)
   verdicts_combine(table, rows, alone, table.branch_rows([], bundle), together)
 }
+
+// A bundle is never less severe, or easier to retry, than it would be with just one of its causes.
+pub proof fn siblings_excuse_nothing(table: Table, bundle: Error, position: Int, trimmed: Error) {
+  require keeps_one_cause(bundle, position, trimmed)
+
+  claim table.classify(bundle).category.severity >= table.classify(trimmed).category.severity
+  claim table.classify(trimmed).can_retry or not table.classify(bundle).can_retry
+
+  the_verdict_follows_the_tree(table, bundle)
+  the_verdict_follows_the_tree(table, trimmed)
+  prove every row in table.branch_rows([], trimmed) { table.branch_rows([], bundle).has(row) }
+}
+
+// The laws are written in terms of this definition.
+
+// Whether `trimmed` is the same error as `bundle`, but with just one of its causes.
+spec fn keeps_one_cause(bundle: Error, position: Int, trimmed: Error) -> Bool {
+  identical(face_of(trimmed), face_of(bundle))
+    and trimmed.is_opaque == bundle.is_opaque
+    and 0 <= position < bundle.causes.size
+    and identical(trimmed.causes, [bundle.causes[position]])
+}
+
+// The rest is only here for the proofs.
 
 proof fn verdicts_combine(
   table: Table,

@@ -123,7 +123,7 @@ spec fn differ_only_in_field(a: Error, b: Error, name: Text) -> Bool {
     }
 }
 
-// A caller can loop over the public fields, so their order is part of the error.
+// A caller can loop over the public fields, so a change in their order would be noticed.
 spec fn other_public_fields(error: Error, name: Text) -> [MapEntry<Text, Text>] {
   error.public_fields.entry_list().filter(field => field.key != name)
 }

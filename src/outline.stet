@@ -1,4 +1,4 @@
-// The part of an error that rules may see. Everything else in the package works from an outline,
+// What rules may see of an error. Everything else in the package works from an outline,
 // which has no private fields and nothing from beneath an opaque error.
 
 part proofs/outline, proofs/part_outline

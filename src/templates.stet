@@ -2,9 +2,9 @@
 
 import ./outline { Face }
 
-type Part = words(Text) | field(Text)
+type Piece = words(Text) | field(Text)
 
-pub type Template { parts: List<Part> }
+pub type Template { pieces: List<Piece> }
 
 // Reads a message in which {name} stands for a field, and a doubled brace stands for a brace.
 // Returns none if a brace is unmatched or a name is empty.
@@ -12,29 +12,29 @@ pub fn Template.parse(message: Str) -> Template? {
   claim (result is not none) == is_well_formed(message)
   claim if result is some(template) { template.tokens() == tokens_in(message) }
 
-  var parts = List<Part>(), rest = message
+  var pieces = List<Piece>(), rest = message
   while rest.find_in(braces) is some(at) {
     invariant is_well_formed(message) == is_well_formed(rest)
-    invariant tokens_in(message) == parts.flat_map(part => part.tokens()) + tokens_in(rest)
+    invariant tokens_in(message) == pieces.flat_map(piece => piece.tokens()) + tokens_in(rest)
     decreases rest.size
 
     proof words_stand_for_themselves(rest, at)
-    parts.push(:words(rest[..at]))
+    pieces.push(:words(rest[..at]))
     rest = rest[at..]
     if rest.starts_with(`{{`) or rest.starts_with(`}}`) {
-      parts.push(:words(rest[..1]))
+      pieces.push(:words(rest[..1]))
       rest = rest[2..]
     } else {
       (name, after) = (try rest.strip_prefix(`{`)).cut('}')
       if name.is_empty() or name.has('{') { return none }
-      parts.push(:field(name))
+      pieces.push(:field(name))
       rest = try after
     }
   }
 
   proof words_stand_for_themselves(rest, rest.size)
-  parts.push(:words(rest))
-  Template { parts }
+  pieces.push(:words(rest))
+  Template { pieces }
 }
 
 const braces = ascii_set(`{}`)
@@ -46,25 +46,25 @@ pub fn Template.fill(self, faces: [Face]) -> Text? {
 
   // Nothing is copied until every field is found, since a long value that's never shown should cost
   // nothing.
-  var pieces = List<Str>()
-  for at, part in @parts {
-    spec done = @parts[..at].flat_map(each => each.tokens())
+  var texts = List<Str>()
+  for at, piece in @pieces {
+    spec done = @pieces[..at].flat_map(each => each.tokens())
 
-    invariant can_fill(done, faces) and pieces.join("") == filled_in(done, faces)
+    invariant can_fill(done, faces) and texts.join("") == filled_in(done, faces)
 
-    prove @tokens() == done + part.tokens() + @parts[at + 1..].flat_map(each => each.tokens())
-    proof if part is :words(words) { words_need_no_fields(words, faces) }
-    match part {
-      :words(words) => pieces.push(words)
+    prove @tokens() == done + piece.tokens() + @pieces[at + 1..].flat_map(each => each.tokens())
+    proof if piece is :words(words) { words_need_no_fields(words, faces) }
+    match piece {
+      :words(words) => texts.push(words)
       :field(name) => {
         face = try faces.last_where(face => face.public_fields.has(name))
-        prove filled_in(part.tokens(), faces) == face.public_fields[name]
-        pieces.push(face.public_fields[name])
+        prove filled_in(piece.tokens(), faces) == face.public_fields[name]
+        texts.push(face.public_fields[name])
       }
     }
   }
 
-  pieces.join("")
+  texts.join("")
 }
 
 // The claims are written in terms of these definitions, which are never compiled.
@@ -101,9 +101,9 @@ pub spec fn tokens_in(message: [u8]) -> [Token] {
   [token] + tokens_in(message[size..])
 }
 
-pub spec fn Template.tokens(self) -> [Token] { @parts.flat_map(part => part.tokens()) }
+pub spec fn Template.tokens(self) -> [Token] { @pieces.flat_map(piece => piece.tokens()) }
 
-spec fn Part.tokens(self) -> [Token] {
+spec fn Piece.tokens(self) -> [Token] {
   match self {
     :words(words) => as_tokens(words)
     :field(name) => [Token.placeholder(name)]

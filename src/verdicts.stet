@@ -4,7 +4,7 @@ part of tables
 
 pub data Verdict {
   category: Category,
-  // This is the only part of a verdict that's meant for the public.
+  // This is the only field of a verdict that's meant for the public.
   message: Text,
   can_retry: Bool,
   // The error that the rule's last step took, or the end of the branch if there are no steps.

@@ -1,4 +1,4 @@
-// Classifies and plans for errors of a million parts, in the shapes that would overflow the stack
+// Classifies and plans for trees of a million errors, in the shapes that would overflow the stack
 // or take quadratic time if branches were followed one by one.
 
 import errortable { Category, Error, Rule, Table }

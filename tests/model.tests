@@ -151,7 +151,7 @@ fn plain_verdict(rules: [Rule], top: Error, part: [Int] = []) -> Verdict {
   Verdict { ..worst_of(verdicts, rules), can_retry: verdicts.all(verdict => verdict.can_retry) }
 }
 
-test "every part of a verdict agrees with the plain version" (seed: u64) {
+test "every field of a verdict agrees with the plain version" (seed: u64) {
   var rng = random.new(seed)
   rules = random_rules(edit rng)
   table = Table(rules, otherwise: outage)
@@ -215,7 +215,7 @@ fn random_rules_for_plans(edit rng: random.Rng) -> List<Rule> {
     + [Rule { pattern: [], category: busy, can_retry: true, first_wait_ms: 1, longest_wait_ms: 8 }]
 }
 
-test "every part of a plan agrees with the plain version" (seed: u64) {
+test "every field of a plan agrees with the plain version" (seed: u64) {
   var rng = random.new(seed)
   rules = random_rules_for_plans(edit rng)
   table = Table(rules, otherwise: outage)

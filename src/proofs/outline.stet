@@ -2,7 +2,7 @@
 
 part of outline
 
-// The branches that end in this part of an outline.
+// The branches that end in these entries of an outline.
 pub spec fn outline_branches(outline: [Entry]) -> [Branch] {
   last = outline.last() else return []
   earlier = outline_branches(outline[..outline.size - 1])

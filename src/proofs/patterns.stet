@@ -42,7 +42,7 @@ pub proof fn earlier_steps_fit_above_the_cause(pattern: [Step], chain: [Face]) {
   }
 }
 
-// Steps that all fit in the inner part of a chain each take an error there.
+// Steps that all fit in the inner end of a chain each take an error there.
 pub proof fn nearest_fits_stay_inside(steps: [Step], outer: [Face], inner: [Face]) {
   require appears_in(steps, inner)
   decreases inner.size

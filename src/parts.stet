@@ -2,6 +2,12 @@
 
 part of tables
 
+import ./errors { Error }
+import ./outline {
+  Outline, as_entries, is_visible, outline_branches, outline_of_part, part_branches, part_entries,
+  part_outline_has_the_branches, placed,
+}
+
 // Gives the verdict on the error at this path, with its causes and its wrappers. Returns none if
 // the path leads to no error, or to one that's beneath an opaque error.
 pub fn Table.classify_part(self, error: Error, path: [Int]) -> Verdict? {

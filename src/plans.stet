@@ -2,6 +2,13 @@
 
 part of tables
 
+import ./errors { Error }
+import ./outline {
+  Branch, Line, Outline, as_entries, branches_are_only_added, is_outline, last_branch, last_chain,
+  longest_request, outline_branches, outline_has_the_branches, outline_of, part_branches,
+  requests_follow_branches, sizes_follow_depth,
+}
+
 pub type Action = retry(wait_ms: Int) | out_of_time(wait_ms: Int) | out_of_attempts | forbidden
 
 pub data Plan {

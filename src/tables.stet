@@ -15,27 +15,14 @@ part proofs/plans
 part proofs/verdicts
 part verdicts
 
-import ./errors { Error, error_at }
-import ./outline {
-  Branch, Chain, Entry, Face, Line, Outline, a_path_leads_along_its_branch, branches_are_real,
-  is_branch_of, is_visible, as_entries, branches, branches_of_causes, chain_down_to, entries,
-  face_of, is_branch_end, is_outline, last_branch, last_chain, sizes_follow_depth, outline_branches,
-  outline_has_the_branches, outline_of, outline_of_part, branches_are_only_added, longest_request,
-  requests, requests_follow_branches, part_branches, part_entries, part_requests, placed,
-  placed_branches, part_outline_has_the_branches, part_has_its_own_branches,
-  the_whole_has_every_branch, wrappers_of,
-}
-import ./patterns {
-  Step, appears_in, cause_depth, cause_depth_spec, matches_spec, earlier_steps_fit_above_the_cause,
-  earliest_matches_suffice, taken_faces_spec, taken_faces, matches_by_line,
-  nearest_fits_stay_inside, steps_found,
-}
+import ./outline { Branch, Chain, Face, Line, as_entries, chain_down_to, is_outline }
+import ./patterns { Step, appears_in, cause_depth, cause_depth_spec, matches_by_line }
 import ./refusals {
   TableError, check_categories, check_order, has_fault, is_valid_table, schedule_of,
 }
 import ./rules { Category, Rule }
 import ./schedules { Schedule }
-import ./templates { Template, can_fill, filled_in, tokens_in }
+import ./templates { Template, tokens_in }
 
 // The error that's responsible for a verdict. Give the path to `Error.cause_at` to get all of it.
 pub data Cause { kind: Text, code: Text?, path: List<Int> }

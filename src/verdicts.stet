@@ -2,6 +2,15 @@
 
 part of tables
 
+import ./errors { Error }
+import ./outline {
+  Branch, Face, Line, as_entries, chain_down_to, is_outline, last_branch, last_chain,
+  outline_branches, outline_has_the_branches, outline_of, part_branches, sizes_follow_depth,
+}
+import ./patterns { taken_faces, taken_faces_spec }
+import ./rules { Category }
+import ./templates { can_fill, filled_in }
+
 pub data Verdict {
   category: Category,
   // This is the only field of a verdict that's meant for the public.

@@ -2,6 +2,9 @@
 
 part of tables
 
+import ../errors { Error }
+import ../outline { face_of }
+
 // A bundle that isn't opaque, and that no rule mentions, can be retried exactly when each of its
 // causes could be alone, and has the category of one that's as severe as any. `alone` has the
 // verdict on each cause.

@@ -2,6 +2,13 @@
 
 part of tables
 
+import ../errors { Error }
+import ../outline {
+  a_path_leads_along_its_branch, branches_are_real, face_of, is_branch_end, is_visible,
+  part_branches,
+}
+import ../patterns { earliest_matches_suffice, matches_spec }
+
 // A cause is found by its path from the top of the whole error, without going through an opaque
 // one. It's one of the part's wrappers, the part itself or an error beneath it. The rule's last
 // step matches it, or it's the end of a branch if there are no steps.

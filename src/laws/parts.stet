@@ -2,6 +2,9 @@
 
 part of tables
 
+import ../errors { Error, error_at }
+import ../outline { branches, face_of, is_visible, longest_request, part_branches, wrappers_of }
+
 // This is why the other laws in this folder are written just once. One that's about the part at any
 // path is also about the whole error.
 pub proof fn the_empty_path_is_the_whole(

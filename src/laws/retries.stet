@@ -2,6 +2,11 @@
 
 part of tables
 
+import ../errors { Error }
+import ../outline { Face, part_branches }
+import ../patterns { appears_in }
+import ../rules { Category, Rule }
+
 // A part is only retried if the user's first rule to match each branch through it allows that.
 // These are the whole error's branches, so they have the part's wrappers.
 pub proof fn no_retry_breaks_a_rule(

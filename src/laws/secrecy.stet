@@ -4,6 +4,9 @@
 
 part of tables
 
+import ../errors { Error, error_at }
+import ../outline { entries, is_visible, longest_request, requests, wrappers_of }
+
 // No path brings out a private field or anything beneath an opaque error, even by whether it gets
 // an answer. Nor does a requested wait change a verdict.
 pub proof fn no_answer_reveals_anything(

@@ -2,6 +2,13 @@
 
 part of tables
 
+import ../errors { Error, error_at }
+import ../outline {
+  is_branch_end, is_visible, longest_request, part_branches, part_outline_has_the_branches,
+  requests,
+}
+import ../rules { Category, Rule }
+
 // No part is sent again sooner than was asked by one of its wrappers, by itself or by one of its
 // causes, unless that's beneath an opaque error. The same goes for work that's queued for later.
 pub proof fn no_request_is_cut_short(

@@ -2,6 +2,16 @@
 
 part of tables
 
+import ../errors { Error, error_at }
+import ../outline {
+  Face, a_path_leads_along_its_branch, branches, branches_are_real, face_of, is_branch_end,
+  is_visible, part_branches, part_has_its_own_branches, wrappers_of,
+}
+import ../patterns {
+  earlier_steps_fit_above_the_cause, earliest_matches_suffice, matches_spec,
+  nearest_fits_stay_inside, steps_found,
+}
+
 // Wrappers that no rule mentions change neither a part's category, its decision nor its rule.
 pub proof fn wrappers_change_nothing(
   table: Table,

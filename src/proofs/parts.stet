@@ -3,6 +3,8 @@
 
 part of tables
 
+import ../outline { Branch, placed, placed_branches }
+
 spec fn is_placed(before: Cause, path: [Int], after: Cause) -> Bool {
   after.kind == before.kind
     and after.code == before.code

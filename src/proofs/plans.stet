@@ -2,6 +2,8 @@
 
 part of tables
 
+import ../outline { Branch }
+
 // What each of these branches needs, if its longest request is at the same place in `waits`.
 spec fn Table.listed_needs(self, found: [Branch], waits: [Int], attempts: Int) -> [Need] {
   decreases found.size

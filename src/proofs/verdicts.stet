@@ -3,6 +3,11 @@
 
 part of tables
 
+import ../errors { Error }
+import ../outline {
+  Face, branches, branches_of_causes, face_of, is_branch_end, the_whole_has_every_branch,
+}
+
 // The row for each branch of an error, which is beneath the chain `above`.
 spec fn Table.branch_rows(self, above: [Face], error: Error) -> [Int] {
   chain = above + [face_of(error)]

@@ -60,8 +60,6 @@ pub proof fn an_opaque_errors_causes_are_hidden(
 
 pub proof fn a_request_changes_no_verdict(error: Error, ms: Int) {
   claim look_alike(error.with_requested_wait(ms), error, :verdict)
-
-  looks_like_itself(error, :verdict)
 }
 
 pub proof fn no_call_reveals_anything(
